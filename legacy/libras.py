@@ -1,0 +1,95 @@
+"""The dictionary's older reader. NOTATION.md describes the notation.
+
+An entry is a dict with the keys line, word, region, hand and steps. A step is a pair
+(right hand, left hand), and each hand is (handshape, place, movement), or None at rest.
+"""
+import re
+
+REGIONS = "BR AC AL AM AP BA CE DF ES GO MA MG MS MT PA PB PE PI PR RJ RN RO RR RS SC SE SP TO".split()
+SHAPE = "[A-GILMNOPR-Y145]"
+PLACE = "testa|nariz|boca|queixo|barriga|(?:olho|orelha|bochecha|ombro)[<>]|(?:peito|neutro)[<>]?"
+MOVEMENT = "parado|toque|cima|baixo|frente|tras|abre|fecha|torce|(?:reto|arco|circulo)[<>]"
+POSE = re.compile(rf"({SHAPE})\.({PLACE})\.({MOVEMENT})")
+WORD = re.compile(r"[^<>\x00-\x1f\x7f-\x9f]+")
+OTHER_SIDE = str.maketrans("<>", "><")
+BLANKS = " \t"
+
+
+class NotationError(ValueError):
+    pass
+
+
+def mirror(pose):
+    return tuple(code.translate(OTHER_SIDE) for code in pose)
+
+
+def still(pose):
+    return (pose[0], pose[1], "parado")
+
+
+def read_pose(text):
+    found = POSE.fullmatch(text.strip(BLANKS))
+    if not found:
+        raise NotationError(f"bad pose {text!r}")
+    return found.groups()
+
+
+def read_form(text):
+    """Returns the steps of one form, as (dominant hand, other hand) pairs."""
+    text = text.strip(BLANKS)
+    times = 1
+    repeated = re.fullmatch(r"(.*)\*[ \t]*([2-9])", text)
+    if repeated:
+        text, times = repeated[1], int(repeated[2])
+
+    if text.startswith("="):
+        pose = read_pose(text[1:])
+        steps = [(pose, mirror(pose))]
+    elif text.startswith("~"):
+        pose = read_pose(text[1:])
+        steps = [(pose, still(mirror(pose))), (still(pose), mirror(pose))]
+    elif "/" in text:
+        moving, held = text.split("/", 1)
+        steps = [(read_pose(moving), read_pose(held.strip(BLANKS) + ".parado"))]
+    elif "&" in text:
+        hands = [None if hand.strip(BLANKS) == "-" else read_pose(hand) for hand in text.split("&", 1)]
+        if hands == [None, None]:
+            raise NotationError("both hands at rest")
+        steps = [tuple(hands)]
+    else:
+        steps = [(read_pose(text), None)]
+    return steps * times
+
+
+def read_entry(text, line):
+    fields = [field.strip(BLANKS) for field in text.split("|")]
+    if len(fields) != 4:
+        raise NotationError("expected four fields")
+    word, region, hand, forms = fields
+    if not WORD.fullmatch(word):
+        raise NotationError(f"bad word {word!r}")
+    if region not in REGIONS:
+        raise NotationError(f"bad region {region!r}")
+    if hand not in ("<", ">"):
+        raise NotationError(f"bad hand {hand!r}")
+
+    steps = [step for form in forms.split(";") for step in read_form(form)]
+    if hand == "<":
+        steps = [(other, dominant) for dominant, other in steps]
+    return {"line": line, "word": word, "region": region, "hand": hand, "steps": steps}
+
+
+def read(text):
+    """Returns a dictionary's entries, or raises NotationError for its first bad line."""
+    entries = []
+    for number, line in enumerate(text.removeprefix("\ufeff").split("\n"), 1):
+        line = line.removesuffix("\r")
+        code = line.partition("#")[0]
+        try:
+            if "\r" in line:
+                raise NotationError("carriage return inside the line")
+            if code.strip(BLANKS):
+                entries.append(read_entry(code, number))
+        except NotationError as error:
+            raise NotationError(f"line {number}: {error}") from None
+    return entries

@@ -1,0 +1,47 @@
+#!/usr/bin/env python3
+"""Tests the older Python code by itself."""
+import pathlib
+import sys
+import unittest
+
+PROJECT = pathlib.Path(__file__).resolve().parent.parent
+sys.dont_write_bytecode = True
+sys.path.insert(0, str(PROJECT / "legacy"))
+
+import libras
+
+SAMPLES = (PROJECT / "samples/dictionary.txt").read_text(encoding="utf-8")
+
+
+def steps(forms, hand=">"):
+    return libras.read(f"X | BR | {hand} | {forms}")[0]["steps"]
+
+
+class Reader(unittest.TestCase):
+    def test_an_entry_has_its_line_and_both_hands(self):
+        self.assertEqual(
+            libras.read("# first\r\n\r\nMÃE | RJ | < | D.nariz.toque # note\r\n"),
+            [{"line": 3, "word": "MÃE", "region": "RJ", "hand": "<", "steps": [(None, ("D", "nariz", "toque"))]}],
+        )
+
+    def test_shorthand_is_the_same_as_spelling_it_out(self):
+        for short, spelled_out in [
+            ("B.boca.abre", "B.boca.abre & -"),
+            ("= L.ombro>.reto<", "L.ombro>.reto< & L.ombro<.reto>"),
+            ("~ S.neutro>.cima", "S.neutro>.cima & S.neutro<.parado ; S.neutro>.parado & S.neutro<.cima"),
+            ("V.peito.toque / B.peito<", "V.peito.toque & B.peito<.parado"),
+            ("B.boca.abre *2", "B.boca.abre ; B.boca.abre"),
+        ]:
+            for hand in "<>":
+                self.assertEqual(steps(short, hand), steps(spelled_out, hand))
+
+    def test_mistakes_are_refused(self):
+        for forms in ["", "- & -", "Z.boca.abre", "B.ombro.abre", "B.boca>.abre", "B.boca.reto", "B.boca.abre *1"]:
+            with self.assertRaisesRegex(libras.NotationError, "^line 1: "):
+                steps(forms)
+
+    def test_the_samples_are_read(self):
+        self.assertEqual(len(libras.read(SAMPLES)), 19)
+
+
+unittest.main()
