@@ -1,4 +1,4 @@
-"""The dictionary's older reader. NOTATION.md describes the notation.
+"""The dictionary's older reader and writer. NOTATION.md describes the notation.
 
 An entry is a dict with the keys line, word, region, hand and steps. A step is a pair
 (right hand, left hand), and each hand is (handshape, place, movement), or None at rest.
@@ -93,3 +93,50 @@ def read(text):
         except NotationError as error:
             raise NotationError(f"line {number}: {error}") from None
     return entries
+
+
+def write_pose(pose):
+    return "-" if pose is None else ".".join(pose)
+
+
+def shorten_first(steps):
+    """Returns the shorthand for the start of these steps, and how many steps it covers."""
+    dominant, other = steps[0]
+    if dominant is None:
+        return f"- & {write_pose(other)}", 1
+
+    pose = write_pose(dominant)
+    if other is None:
+        return pose, 1
+    if other == mirror(dominant):
+        return f"= {pose}", 1
+    if steps[:2] == [(dominant, still(mirror(dominant))), (still(dominant), mirror(dominant))]:
+        return f"~ {pose}", 2
+    if other == still(other):
+        return f"{pose} / {other[0]}.{other[1]}", 1
+    return f"{pose} & {write_pose(other)}", 1
+
+
+def shorten(steps):
+    forms = []
+    at = 0
+    while at < len(steps):
+        form, size = shorten_first(steps[at : at + 2])
+        times = 1
+        while times < 9 and steps[at + times * size : at + (times + 1) * size] == steps[at : at + size]:
+            times += 1
+        forms.append(form if times == 1 else f"{form} *{times}")
+        at += times * size
+    return forms
+
+
+def write_entry(entry, shorthand=False):
+    """Returns an entry's line, with both hands spelled out in every step, or else in shorthand."""
+    steps = entry["steps"]
+    if entry["hand"] == "<":
+        steps = [(left, right) for right, left in steps]
+    if shorthand:
+        forms = shorten(steps)
+    else:
+        forms = [f"{write_pose(dominant)} & {write_pose(other)}" for dominant, other in steps]
+    return " | ".join([entry["word"], entry["region"], entry["hand"], " ; ".join(forms)])

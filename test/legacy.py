@@ -44,4 +44,24 @@ class Reader(unittest.TestCase):
         self.assertEqual(len(libras.read(SAMPLES)), 19)
 
 
+class Writer(unittest.TestCase):
+    def test_both_hands_are_spelled_out(self):
+        [entry] = libras.read("OI|SP|<|I.neutro<.arco>*2")
+        self.assertEqual(libras.write_entry(entry), "OI | SP | < | I.neutro<.arco> & - ; I.neutro<.arco> & -")
+
+    def test_each_shorthand_is_found_again(self):
+        for forms in [
+            "B.boca.abre *9 ; B.boca.abre",
+            "= L.ombro>.reto< ; ~ S.neutro>.cima *3",
+            "V.peito.toque / B.peito< ; - & B.boca.abre ; B.boca.abre & C.testa.fecha",
+        ]:
+            line = f"X | BR | < | {forms}"
+            self.assertEqual(libras.write_entry(libras.read(line)[0], shorthand=True), line)
+
+    def test_the_samples_read_back(self):
+        for entry in libras.read(SAMPLES):
+            for shorthand in (False, True):
+                self.assertEqual(libras.read(libras.write_entry(entry, shorthand)), [{**entry, "line": 1}])
+
+
 unittest.main()
