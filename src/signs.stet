@@ -104,3 +104,9 @@ pub fn Pose.held_still(self) -> Pose { Pose { ..self, movement: Movement { motio
 
 // A hand that's none is at rest.
 pub data Step { dominant: Pose?, other: Pose? }
+
+pub fn Place.code(self) -> Text { @area.code + (@side?.code else "") }
+pub fn Movement.code(self) -> Text { @motion.code + (@toward?.code else "") }
+pub fn Pose.code(self) -> Text { "{@handshape.code}.{@place.code()}.{@movement.code()}" }
+
+pub fn hand_code(hand: Pose?) -> Text { hand?.code() else "-" }

@@ -1,0 +1,106 @@
+// Reads the steps of an entry, in the notation that NOTATION.md describes.
+import ./shorthand { Form, Phrase, Times }
+import ./signs { Area, Handshape, Motion, Movement, Place, Pose, Side, Step }
+
+pub const blanks = ascii_set(" \t")
+
+pub table Expected | description: Str {
+  pose             | "a pose, as HANDSHAPE.PLACE.MOVEMENT"
+  held_hand        | "a held hand, as HANDSHAPE.PLACE"
+  handshape        | "a handshape"
+  place            | "a place"
+  movement         | "a movement"
+  side             | "< or > after the code"
+  no_side          | "no < or > after the code"
+  times            | "2 to 9 after *"
+  active_hand      | "a hand that isn't at rest"
+}
+
+pub data Mistake { expected: Expected, found: Text }
+
+pub fn Mistake.message(self) -> Text { "expected {@expected.description}, but found \"{@found}\"" }
+
+pub fn read_phrases(text: Str) -> List<Phrase> {
+  text.split(';').map(phrase => read_phrase(phrase))
+}
+
+fn read_phrase(text: Str) -> Phrase {
+  (form, times) = text.cut('*')
+  Phrase { form: read_form(form.trim_chars(blanks)), times: read_times(times) }
+}
+
+fn read_times(after_star: Str?) -> Times {
+  found = (after_star else return 1).trim_chars(blanks)
+  if found.size != 1 or found[0] is not '2'..='9' { fail Mistake { expected: :times, found } }
+  Int(found[0] - '0')
+}
+
+fn read_form(text: Str) -> Form {
+  if text.strip_prefix("=") is some(pose) { return :mirrored(read_pose(pose)) }
+  if text.strip_prefix("~") is some(pose) { return :alternating(read_pose(pose)) }
+
+  if text.cut('/') is (moving, some(held)) {
+    found = held.trim_chars(blanks)
+    [handshape, place] = found.split('.').list() else fail Mistake { expected: :held_hand, found }
+    return :held(read_pose(moving), read_handshape(handshape), read_place(place))
+  }
+
+  if text.cut('&') is (dominant, some(other)) {
+    step = Step { dominant: read_hand(dominant), other: read_hand(other) }
+    if step.dominant is none and step.other is none {
+      fail Mistake { expected: :active_hand, found: text }
+    }
+
+    return :spelled_out(step)
+  }
+
+  :one_handed(read_pose(text))
+}
+
+fn read_hand(text: Str) -> Pose? {
+  if text.trim_chars(blanks) == "-" { none } else { read_pose(text) }
+}
+
+fn read_pose(text: Str) -> Pose {
+  found = text.trim_chars(blanks)
+  [handshape, place, movement] = found.split('.').list()
+    else fail Mistake { expected: :pose, found }
+  Pose {
+    handshape: read_handshape(handshape),
+    place: read_place(place),
+    movement: read_movement(movement),
+  }
+}
+
+fn read_handshape(found: Str) -> Handshape {
+  Handshape.all.first_where(handshape => handshape.code == found)
+    else fail Mistake { expected: :handshape, found }
+}
+
+fn read_place(found: Str) -> Place {
+  (code, side) = cut_side(found)
+  area = Area.all.first_where(area => area.code == code)
+    else fail Mistake { expected: :place, found }
+  if not area.side_rule.allows(side) { fail wrong_side(found, side) }
+  Place { area, side }
+}
+
+fn read_movement(found: Str) -> Movement {
+  (code, toward) = cut_side(found)
+  motion = Motion.all.first_where(motion => motion.code == code)
+    else fail Mistake { expected: :movement, found }
+  if not motion.side_rule.allows(toward) { fail wrong_side(found, toward) }
+  Movement { motion, toward }
+}
+
+fn cut_side(text: Str) -> (Str, Side?) {
+  for side in Side.all {
+    if text.strip_suffix(side.code) is some(code) { return (code, side) }
+  }
+
+  (text, none)
+}
+
+fn wrong_side(found: Str, side: Side?) -> Mistake {
+  Mistake { expected: if side is none { :side } else { :no_side }, found }
+}
