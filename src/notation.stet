@@ -1,10 +1,16 @@
-// Reads the steps of an entry, in the notation that NOTATION.md describes.
+// Reads one entry, in the notation that NOTATION.md describes.
+import ./entries { Entry, Region }
 import ./shorthand { Form, Phrase, Times }
 import ./signs { Area, Handshape, Motion, Movement, Place, Pose, Side, Step }
 
 pub const blanks = ascii_set(" \t")
 
 pub table Expected | description: Str {
+  line_end         | "a line feed after a carriage return"
+  fields           | "WORD | REGION | HAND | STEPS"
+  word             | "a word, with no <, > or control character"
+  region           | "BR or a state's two capital letters"
+  dominant_hand    | "< or > for the dominant hand"
   pose             | "a pose, as HANDSHAPE.PLACE.MOVEMENT"
   held_hand        | "a held hand, as HANDSHAPE.PLACE"
   handshape        | "a handshape"
@@ -20,9 +26,38 @@ pub data Mistake { expected: Expected, found: Text }
 
 pub fn Mistake.message(self) -> Text { "expected {@expected.description}, but found \"{@found}\"" }
 
-pub fn read_phrases(text: Str) -> List<Phrase> {
-  text.split(';').map(phrase => read_phrase(phrase))
+pub fn read_entry(line: Int, text: Str) -> Entry {
+  [word, region, dominant, steps] = text.split('|').map(field => field.trim_chars(blanks))
+    else fail Mistake { expected: :fields, found: text }
+  Entry {
+    line,
+    word: read_word(word),
+    region: read_region(region),
+    dominant: read_dominant(dominant),
+    steps: shorthand.expand(read_phrases(steps)),
+  }
 }
+
+// A word can't hold a side, so swapping the dominant hand can't change it.
+fn read_word(found: Str) -> Str {
+  if found.is_empty() or found.chars.any(c => c is '<' | '>' or Int(c) is 0..=0x1f | 0x7f..=0x9f) {
+    fail Mistake { expected: :word, found }
+  }
+
+  found
+}
+
+fn read_region(found: Str) -> Region {
+  Region.all.first_where(region => region.code() == found)
+    else fail Mistake { expected: :region, found }
+}
+
+fn read_dominant(found: Str) -> Side {
+  Side.all.first_where(side => side.code == found)
+    else fail Mistake { expected: :dominant_hand, found }
+}
+
+fn read_phrases(text: Str) -> List<Phrase> { text.split(';').map(phrase => read_phrase(phrase)) }
 
 fn read_phrase(text: Str) -> Phrase {
   (form, times) = text.cut('*')

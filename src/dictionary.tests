@@ -1,0 +1,53 @@
+import ./notation { Expected }
+import ./signs
+
+fn mistakes_in(text: Str) -> List<(Int, Expected)> {
+  _ = read(text) catch e {
+    return e.bad_lines.map(bad => (bad.line, bad.mistake.expected))
+  }
+
+  []
+}
+
+test "an entry is found among comments, blank lines and Windows line endings" {
+  [entry] = read("\u{feff}# first\r\n\r\n BOM DIA|RJ|<|D.nariz.toque # a | note\r\n")
+    else panic("one entry")
+  expect (entry.line, entry.word, entry.region) == (3, "BOM DIA", :rj)
+  expect entry.hands().map(hands => "{signs.hand_code(hands.right)} {signs.hand_code(hands.left)}")
+    == ["- D.nariz.toque"]
+}
+
+test "an empty dictionary has no entries" { expect read(each("", "\n", " \t# note")).is_empty() }
+
+test "every bad line is reported" {
+  text = """
+    A | BR | > | B.boca.abre
+    A | BR | B.boca.abre
+      | BR | > | B.boca.abre
+    A> | BR | > | B.boca.abre
+    A | br | > | B.boca.abre
+    A | BR | D | B.boca.abre
+    A | BR | > |
+    """
+  expect mistakes_in(text)
+    == [(2, :fields), (3, :word), (4, :word), (5, :region), (6, :dominant_hand), (7, :pose)]
+}
+
+test "a comment can't hide entries behind a lone carriage return" {
+  expect mistakes_in("# old Mac\rA | BR | > | B.boca.abre\r") == [(1, :line_end)]
+}
+
+table Piece       | text: Str {
+  mark            | "\u{feff}"
+  space           | " "
+  tab             | "\t"
+  letter          | "ã"
+  comment         | "#"
+  carriage_return | "\r"
+  line_feed       | "\n"
+}
+
+test "the lines hold all of the text" (pieces: List<Piece>) {
+  text = pieces.map(piece => piece.text).join("")
+  expect lines(text).map(line => line.before + line.code + line.after).join("\n") == text
+}
