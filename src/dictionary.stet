@@ -24,6 +24,8 @@ pub fn lines(text: Str) -> List<Line> {
 pub data BadLine { line: Int, mistake: Mistake }
 pub data Unreadable { bad_lines: List<BadLine> }
 
+pub fn BadLine.message(self) -> Text { "line {@line}: {@mistake.message()}" }
+
 // Fails with every bad line, so that a volunteer can mend them all at once.
 pub fn read(text: Str) -> List<Entry> {
   var found = List<Entry>(), bad_lines = List<BadLine>()
