@@ -3,19 +3,31 @@ import cli
 import io
 import system
 import ./dictionary
+import ./entries { Entry }
 import ./report
+import ./swap
 
 // Reads a dictionary of Brazilian Sign Language in its private notation.
 data Options { command: Command }
 
 type Command =
   | expand(file: cli.File)  // show each entry's steps for both hands
+  | swap(file: cli.File)    // print the dictionary with each dominant hand swapped
 
 Options is cli.Cli { command as "COMMAND" }
 
+fn read_entries(file: cli.File) -> List<Entry> { dictionary.read(io.read_text(file.path())) }
+
+fn swapped(file: cli.File) -> Text {
+  text = io.read_text(file.path())
+  _ = dictionary.read(text)  // In a line with a mistake, < and > might not be sides.
+  swap.dominant_hand(text).into_text() else panic("a swap only exchanges ASCII characters")
+}
+
 fn run(command: Command) -> Text {
   match command {
-    :expand(file) => report.expansions(dictionary.read(io.read_text(file.path())))
+    :expand(file) => report.expansions(read_entries(file))
+    :swap(file) => swapped(file)
   }
 }
 

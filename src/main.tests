@@ -29,6 +29,15 @@ test "expand shows both hands in each step" with scenarios {
   })
 }
 
+test "swapping the samples twice restores them" with scenarios {
+  with_dictionary(samples, () => {
+    once = run_command("swap words").stdout
+    expect once.contains("FAMÍLIA   | BR | < | = F.neutro<.arco>\n")
+    write_file("swapped", once)
+    expect run_command("swap swapped").stdout.bytes == samples
+  })
+}
+
 test "a dictionary with mistakes gets a message for each, and no output" with scenarios {
   text = "A | BR | > | B.boca.abre\nB | XX | > | B.boca.abre\nC | BR | > | B.ombro.abre\n"
   stderr = """
@@ -37,7 +46,8 @@ test "a dictionary with mistakes gets a message for each, and no output" with sc
 
     """
   with_dictionary(text, () => {
-    expect run_command("expand words") == CommandResult { exit_code: 1, stderr }
+    command = each("expand", "swap")
+    expect run_command("{command} words") == CommandResult { exit_code: 1, stderr }
   })
 }
 

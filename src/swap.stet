@@ -1,0 +1,57 @@
+// Rewrites a dictionary for a signer whose other hand is dominant.
+//
+// Outside comments, the notation uses < and > for sides and for nothing else. So this works on the
+// text and not on the entries, which keeps the volunteers' shorthand, layout and comments.
+
+pub fn dominant_hand(text: [u8]) -> List<u8> {
+  claim result.size == text.size
+  claim every at in 0..text.size { result[at] == swapped_byte(text, at) }
+
+  var swapped = List<u8>(), in_comment = false
+  for at, byte in text {
+    invariant in_comment == is_in_comment(text, at)
+    invariant swapped.size == at
+      and every done in 0..at { swapped[done] == swapped_byte(text, done) }
+
+    swapped.push(if in_comment { byte } else { other_side(byte) })
+    if byte == '#' { in_comment = true } else if byte == '\n' { in_comment = false }
+  }
+
+  swapped
+}
+
+table other_side(byte: u8) -> u8 {
+  '<'  => '>'
+  '>'  => '<'
+  else => byte
+}
+
+spec fn swapped_byte(text: [u8], at: Int) -> u8 {
+  require 0 <= at < text.size
+
+  if is_in_comment(text, at) { return text[at] }
+  if text[at] == '<' { '>' } else if text[at] == '>' { '<' } else { text[at] }
+}
+
+// Whether a # comes before this position on its line.
+spec fn is_in_comment(text: [u8], at: Int) -> Bool {
+  if at <= 0 or at > text.size or text[at - 1] == '\n' { return false }
+  text[at - 1] == '#' or is_in_comment(text, at - 1)
+}
+
+pub proof fn swapping_twice_restores_the_text(text: [u8]) {
+  claim dominant_hand(dominant_hand(text)) == text
+
+  once = dominant_hand(text)
+  prove every at in 0..text.size { is_in_comment(once, at) == is_in_comment(text, at) } by {
+    comments_stay(text, once, at)
+  }
+}
+
+proof fn comments_stay(text: [u8], swapped: [u8], at: Int) {
+  require swapped.size == text.size
+  require every each in 0..text.size { swapped[each] == swapped_byte(text, each) }
+  claim is_in_comment(swapped, at) == is_in_comment(text, at)
+
+  if at > 0 { comments_stay(text, swapped, at - 1) }
+}
