@@ -1,4 +1,5 @@
 // An entry of the dictionary, with its shorthand expanded.
+import unicode
 import ./signs { Pose, Side, Step }
 
 // Brazil's states, and br for a sign that's used in the whole country.
@@ -34,7 +35,33 @@ pub type Region =
 
 pub fn Region.code(self) -> Text { @name.upper_ascii() }
 
-pub data Entry { line: Int, word: Text, region: Region, dominant: Side, steps: List<Step> }
+pub data Entry {
+  line: Int,
+  word: Text,
+  word_key: Text,
+  region: Region,
+  dominant: Side,
+  steps: List<Step>,
+}
+
+// Words are the same whatever their case and spacing, but accents count: AVÔ isn't AVÓ.
+pub fn word_key(word: Str) -> Text { unicode.name_key(unicode.words(word).join(" ")) }
+
+// A step as a right-handed signer makes it, which is how entries are compared.
+pub fn Entry.right_handed(self, at: Size) -> Step {
+  require at < @steps.size
+  claim if @dominant == :right { result == @steps[at] }
+  claim if @dominant == :left {
+    result.dominant == @steps[at].dominant?.mirror_image()
+      and result.other == @steps[at].other?.mirror_image()
+  }
+
+  step = @steps[at]
+  match @dominant {
+    :right => step
+    :left => Step { dominant: step.dominant?.mirror_image(), other: step.other?.mirror_image() }
+  }
+}
 
 pub data Hands { right: Pose?, left: Pose? }
 

@@ -32,6 +32,7 @@ pub fn read_entry(line: Int, text: Str) -> Entry {
   Entry {
     line,
     word: read_word(word),
+    word_key: entries.word_key(word),
     region: read_region(region),
     dominant: read_dominant(dominant),
     steps: shorthand.expand(read_phrases(steps)),

@@ -1,0 +1,55 @@
+import ./notation
+
+// Checks the relation in both orders, and returns it.
+fn between(first: Str, second: Str) -> Relation? {
+  a = notation.read_entry(1, first)
+  b = notation.read_entry(2, second)
+  expect relation(a, b) == relation(b, a)
+  relation(a, b)
+}
+
+fn between_signs(first: Str, second: Str) -> Relation? {
+  between("UM | BR | > | {first}", "DOIS | BR | > | {second}")
+}
+
+test "one feature makes a contrasting pair, however many hands and steps show it" {
+  expect between_signs("C.testa.fecha *2", "C.boca.fecha *2") == :contrast(:place)
+  expect between_signs("~ S.neutro>.frente", "~ L.neutro>.frente") == :contrast(:handshape)
+  expect between_signs("B.peito.reto<", "B.peito.reto>") == :contrast(:movement)
+  expect between_signs("= B.peito.toque", "B.peito.toque / B.peito") == :contrast(:movement)
+}
+
+test "two features don't, even in different hands or steps" {
+  expect between_signs("C.testa.fecha", "B.boca.fecha") is none
+  expect between_signs("C.testa.fecha / B.peito", "C.boca.fecha / A.peito") is none
+  expect between_signs("C.testa.fecha ; C.boca.abre", "B.testa.fecha ; C.boca.toque") is none
+}
+
+test "nor does another step or another hand" {
+  expect between_signs(
+    "C.testa.fecha",
+    each("C.testa.fecha *2", "C.boca.fecha *2", "= C.boca.fecha"),
+  ) is none
+}
+
+test "a duplicate may have other shorthand, the other hand, or another spelling" {
+  expect between(
+    "MÃE  SURDA | SP | > | = B.olho>.abre",
+    "ma\u{303}e surda | SP | < | B.olho<.abre & B.olho>.abre",
+  ) == :duplicates
+  expect between("AVÔ | SP | > | S.queixo.toque", "AVÓ | SP | > | S.queixo.toque") == :homonyms
+}
+
+test "regional variants are neither duplicates nor a contrasting pair" {
+  other = each("RJ", "BR")
+  expect between("VERDE | SP | > | V.queixo.frente", "VERDE | {other} | > | V.queixo.frente")
+    is none
+  expect between("VERDE | SP | > | V.queixo.frente", "VERDE | {other} | > | V.queixo.torce")
+    == :variants(:movement)
+}
+
+test "a regional sign contrasts with a national one, but not with another region's" {
+  expect between("UM | SP | > | Y.queixo.baixo", "DOIS | BR | > | Y.queixo.toque")
+    == :contrast(:movement)
+  expect between("UM | SP | > | Y.queixo.baixo", "DOIS | RJ | > | Y.queixo.toque") is none
+}
