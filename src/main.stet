@@ -11,8 +11,10 @@ import ./swap
 data Options { command: Command }
 
 type Command =
-  | expand(file: cli.File)  // show each entry's steps for both hands
-  | swap(file: cli.File)    // print the dictionary with each dominant hand swapped
+  | expand(file: cli.File)      // show each entry's steps for both hands
+  | swap(file: cli.File)        // print the dictionary with each dominant hand swapped
+  | duplicates(file: cli.File)  // list the entries that have the same sign
+  | pairs(file: cli.File)       // list the entries that differ in just one feature
 
 Options is cli.Cli { command as "COMMAND" }
 
@@ -28,6 +30,8 @@ fn run(command: Command) -> Text {
   match command {
     :expand(file) => report.expansions(read_entries(file))
     :swap(file) => swapped(file)
+    :duplicates(file) => report.duplicates(read_entries(file))
+    :pairs(file) => report.near_matches(read_entries(file))
   }
 }
 

@@ -38,6 +38,34 @@ test "swapping the samples twice restores them" with scenarios {
   })
 }
 
+test "the samples' duplicates leave out the regional variants" with scenarios {
+  stdout = """
+    homonyms: SÁBADO (BR, line 6) and LARANJA (BR, line 7)
+    duplicates: CASA (BR, line 4) and Casa (BR, line 25)
+    duplicates: AJUDAR (BR, line 10) and AJUDAR (BR, line 26)
+
+    """
+  with_dictionary(samples, () => {
+    expect run_command("duplicates words") == CommandResult { stdout }
+  })
+}
+
+test "the samples' near matches are listed by feature" with scenarios {
+  stdout = """
+    contrasting pair, by handshape: BICICLETA (BR, line 8) and TRABALHAR (BR, line 9)
+    contrasting pair, by handshape: FAMÍLIA (BR, line 11) and REUNIÃO (BR, line 12)
+    contrasting pair, by place: APRENDER (BR, line 5) and SÁBADO (BR, line 6)
+    contrasting pair, by place: APRENDER (BR, line 5) and LARANJA (BR, line 7)
+    contrasting pair, by movement: DESCULPA (BR, line 14) and TRISTE (SP, line 15)
+    variants of one word, by movement: VERDE (SP, line 18) and VERDE (RJ, line 19)
+    variants of one word, by movement: VERDE (RJ, line 19) and VERDE (PR, line 20)
+
+    """
+  with_dictionary(samples, () => {
+    expect run_command("pairs words") == CommandResult { stdout }
+  })
+}
+
 test "a dictionary with mistakes gets a message for each, and no output" with scenarios {
   text = "A | BR | > | B.boca.abre\nB | XX | > | B.boca.abre\nC | BR | > | B.ombro.abre\n"
   stderr = """
@@ -46,7 +74,7 @@ test "a dictionary with mistakes gets a message for each, and no output" with sc
 
     """
   with_dictionary(text, () => {
-    command = each("expand", "swap")
+    command = each("expand", "swap", "duplicates", "pairs")
     expect run_command("{command} words") == CommandResult { exit_code: 1, stderr }
   })
 }

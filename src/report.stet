@@ -1,6 +1,8 @@
 // What the commands print.
 import unicode
+import ./compare { Feature, Relation }
 import ./entries { Entry }
+import ./matches { Match }
 import ./signs
 
 // The region is always shown, so that one variant can't be taken for another.
@@ -15,4 +17,28 @@ fn expansion(entry: Entry) -> Text {
   }
 
   "{label(entry)}, {entry.dominant.name}-handed\n" + unicode.format_table(rows, [])
+}
+
+pub fn duplicates(entries: [Entry]) -> Text { match_lines(entries, matches.find(entries, none)) }
+
+pub fn near_matches(entries: [Entry]) -> Text {
+  Feature.all.map(feature => match_lines(entries, matches.find(entries, feature))).join("")
+}
+
+fn match_lines(entries: [Entry], found: [Match]) -> Text {
+  var text = ""
+  for Match { first, second, relation } in found {
+    text.add("{heading(relation)}: {label(entries[first])} and {label(entries[second])}\n")
+  }
+
+  text
+}
+
+fn heading(relation: Relation) -> Text {
+  match relation {
+    :duplicates => "duplicates"
+    :homonyms => "homonyms"
+    :contrast(feature) => "contrasting pair, by {feature.name}"
+    :variants(feature) => "variants of one word, by {feature.name}"
+  }
 }
