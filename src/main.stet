@@ -2,6 +2,7 @@
 import cli
 import io
 import system
+import ./crosscheck
 import ./dictionary
 import ./entries { Entry }
 import ./report
@@ -15,6 +16,7 @@ type Command =
   | swap(file: cli.File)        // print the dictionary with each dominant hand swapped
   | duplicates(file: cli.File)  // list the entries that have the same sign
   | pairs(file: cli.File)       // list the entries that differ in just one feature
+  | check(file: cli.File)       // compare the expansions with the old Python reader's
 
 Options is cli.Cli { command as "COMMAND" }
 
@@ -32,6 +34,7 @@ fn run(command: Command) -> Text {
     :swap(file) => swapped(file)
     :duplicates(file) => report.duplicates(read_entries(file))
     :pairs(file) => report.near_matches(read_entries(file))
+    :check(file) => report.agreement(crosscheck.read(io.read_text(file.path())))
   }
 }
 
@@ -46,6 +49,7 @@ fn main() -> u8 {
   output = run(options.command) catch failure {
     return match failure {
       dictionary.Unreadable(e) => report_problems(e.bad_lines.map(bad => bad.message()))
+      crosscheck.Disagreement(e) => report_problems(e.messages)
       io.Error(e) => io.report(2, "signs: {e}")
     }
   }

@@ -66,6 +66,13 @@ test "the samples' near matches are listed by feature" with scenarios {
   })
 }
 
+test "the old reader agrees about the samples" with scenarios {
+  with_dictionary(samples, () => {
+    expect run_command("check words")
+      == CommandResult { stdout: "Both readers agree on 19 entries.\n" }
+  })
+}
+
 test "a dictionary with mistakes gets a message for each, and no output" with scenarios {
   text = "A | BR | > | B.boca.abre\nB | XX | > | B.boca.abre\nC | BR | > | B.ombro.abre\n"
   stderr = """
@@ -74,7 +81,7 @@ test "a dictionary with mistakes gets a message for each, and no output" with sc
 
     """
   with_dictionary(text, () => {
-    command = each("expand", "swap", "duplicates", "pairs")
+    command = each("expand", "swap", "duplicates", "pairs", "check")
     expect run_command("{command} words") == CommandResult { exit_code: 1, stderr }
   })
 }

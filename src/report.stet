@@ -42,3 +42,7 @@ fn heading(relation: Relation) -> Text {
     :variants(feature) => "variants of one word, by {feature.name}"
   }
 }
+
+pub fn agreement(entries: [Entry]) -> Text {
+  "Both readers agree on {entries.size.with_noun("entry", "entries")}.\n"
+}

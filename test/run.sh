@@ -23,6 +23,9 @@ cp "$(dirname "$0")/../samples/dictionary.txt" dictionary.txt
 expect_exit 0 "$PROGRAM" expand dictionary.txt
 expect_text out 'REUNIÃO (BR, line 12), left-handed'
 
+expect_exit 0 "$PROGRAM" check dictionary.txt
+expect_text out 'Both readers agree on 19 entries.'
+
 expect_exit 2 "$PROGRAM" expand missing
 expect_text err 'no such file or folder'
 

@@ -1,0 +1,73 @@
+import ./generated { Sample }
+
+test "the readers agree on generated dictionaries" (samples: List<Sample>) {
+  expect read(generated.dictionary_text(samples)).size == samples.size
+}
+
+// What each reader finds, or none if it refuses the text.
+fn expect_same_verdict(text: Str) {
+  ours: List<OldEntry>? = in_old_form(dictionary.read(text)) catch _ { none }
+  theirs: List<OldEntry>? = Legacy.read(text) catch _ { none }
+  expect (text, ours) == (text, theirs)
+}
+
+test "the readers agree after any one slip of the keyboard" {
+  original = each(
+    "É|SP|<|=B.olho>.arco<*2;~1.boca.cima #a\r\n",
+    "A | BR | > | -&C.peito.abre; C.peito<.tras / B.neutro",
+  ).char_list()
+  for at in 0..original.size {
+    before = original[..at].map(c => "{c}").join("")
+    after = original[at + 1..].map(c => "{c}").join("")
+    expect_same_verdict(before + after)
+    for typed in " \t\r\n\u{0}\u{c}\u{85}\u{a0}\u{2028}\u{feff}|#;*&/=~-.<>019٢AHQa".chars {
+      expect_same_verdict("{before}{typed}{after}")
+      expect_same_verdict("{before}{typed}{original[at]}{after}")
+    }
+  }
+}
+
+const two_entries = "A | BR | > | B.boca.abre\nB | BR | > | B.olho<.abre"
+
+test "a step that the old reader expands differently is shown both ways" {
+  var wrong = Legacy.read(two_entries)
+  wrong[1].steps[0].left = wrong[0].steps[0].right
+  Legacy.read.answer_next(wrong)
+  expect read(two_entries) fails Disagreement {
+    messages: [
+      "line 2: the new reader finds B | BR | > | right B.olho<.abre, left -",
+      "line 2: the old reader finds B | BR | > | right B.olho<.abre, left B.boca.abre",
+    ],
+  }
+}
+
+test "an entry that the old reader skips is the only one reported" {
+  Legacy.read.answer_next(copy Legacy.read(two_entries)[1..])
+  expect read(two_entries) fails Disagreement {
+    messages: [
+      "line 1: the new reader finds A | BR | > | right B.boca.abre, left -",
+      "line 1: the old reader finds nothing",
+    ],
+  }
+}
+
+test "the right entries in the wrong order are a disagreement" {
+  Legacy.read.answer_next(Legacy.read(two_entries).reversed())
+  expect read(two_entries) fails Disagreement {
+    messages: ["the old reader finds the entries in another order"],
+  }
+}
+
+type RefusingLegacy {}
+
+RefusingLegacy is Legacy {
+  fn read(self, _text: Str) -> List<OldEntry> fails legacy.Refused {
+    fail legacy.Refused { reason: "line 1: bad pose" }
+  }
+}
+
+test "so is a line that only the old reader refuses" with Legacy = RefusingLegacy {} {
+  expect read(two_entries) fails Disagreement {
+    messages: ["only the old reader refuses line 1: bad pose"],
+  }
+}
