@@ -64,6 +64,8 @@ RefusingLegacy is Legacy {
   fn read(self, _text: Str) -> List<OldEntry> fails legacy.Refused {
     fail legacy.Refused { reason: "line 1: bad pose" }
   }
+
+  fn write(self, _entries: [OldEntry], _use_shorthand: Bool) -> List<Text> { panic("not called") }
 }
 
 test "so is a line that only the old reader refuses" with Legacy = RefusingLegacy {} {

@@ -8,8 +8,21 @@ def to_record(entry):
     return OldEntry(entry["line"], entry["word"], entry["region"], entry["hand"], steps)
 
 
+def from_record(entry):
+    steps = [(from_pose(step.right), from_pose(step.left)) for step in entry.steps]
+    return {"word": entry.word, "region": entry.region, "hand": entry.hand, "steps": steps}
+
+
+def from_pose(pose):
+    return pose and (pose.handshape, pose.place, pose.movement)
+
+
 def read(text):
     try:
         return [to_record(entry) for entry in libras.read(text)]
     except libras.NotationError as error:
         raise Refused(str(error)) from None
+
+
+def write(entries, use_shorthand):
+    return [libras.write_entry(from_record(entry), use_shorthand) for entry in entries]

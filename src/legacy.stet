@@ -9,4 +9,7 @@ pub data Refused { reason: Text }
 
 pub port Legacy {
   read(text: Str) readonly -> List<OldEntry> fails Refused
+
+  // Returns a line for each entry.
+  write(entries: [OldEntry], use_shorthand: Bool) readonly -> List<Text>
 }

@@ -1,24 +1,42 @@
 // signs COMMAND FILE
 import cli
+import file_changes
 import io
 import system
 import ./crosscheck
 import ./dictionary
 import ./entries { Entry }
 import ./report
+import ./rewrite
 import ./swap
+
+// The only change to any file is to replace a dictionary with the checked rewrite of what it held.
+claim never uses files except [files.read, file_changes.Snapshot.replace_if_unchanged]
+
+claim before file_changes.Snapshot.replace_if_unchanged(seen, _, saved, _) {
+  any rewrite.dictionary_text(text, _) returned new_text {
+    seen.bytes is some(had) and had == text.bytes and saved == new_text.bytes
+  }
+}
 
 // Reads a dictionary of Brazilian Sign Language in its private notation.
 data Options { command: Command }
 
 type Command =
-  | expand(file: cli.File)      // show each entry's steps for both hands
-  | swap(file: cli.File)        // print the dictionary with each dominant hand swapped
-  | duplicates(file: cli.File)  // list the entries that have the same sign
-  | pairs(file: cli.File)       // list the entries that differ in just one feature
-  | check(file: cli.File)       // compare the expansions with the old Python reader's
+  | expand(file: cli.File)        // show each entry's steps for both hands
+  | swap(file: cli.File)          // print the dictionary with each dominant hand swapped
+  | duplicates(file: cli.File)    // list the entries that have the same sign
+  | pairs(file: cli.File)         // list the entries that differ in just one feature
+  | check(file: cli.File)         // compare the expansions with the old Python reader's
+  | write(file: cli.File, Write)  // print the dictionary with its expansions, by the old writer
+
+data Write {
+  in_place: Bool,   // replace the file, and print nothing
+  shorthand: Bool,  // abbreviate the steps again, in the old writer's standard way
+}
 
 Options is cli.Cli { command as "COMMAND" }
+Write is cli.Cli
 
 fn read_entries(file: cli.File) -> List<Entry> { dictionary.read(io.read_text(file.path())) }
 
@@ -28,13 +46,28 @@ fn swapped(file: cli.File) -> Text {
   swap.dominant_hand(text).into_text() else panic("a swap only exchanges ASCII characters")
 }
 
+// Fails if someone has saved the file meanwhile, so as not to lose their work.
+fn write_in_place(path: Path, use_shorthand: Bool) {
+  seen = file_changes.snapshot(path)
+  contents = seen.bytes else fail io.error(path, :missing)
+  text = contents.utf8() else fail io.error(path, :not_utf8)
+  seen.replace_if_unchanged(path, rewrite.dictionary_text(text, use_shorthand))
+}
+
 fn run(command: Command) -> Text {
+  claim if command is not :write(_, Write { in_place: true, .. }) { write_in_place never called }
+
   match command {
     :expand(file) => report.expansions(read_entries(file))
     :swap(file) => swapped(file)
     :duplicates(file) => report.duplicates(read_entries(file))
     :pairs(file) => report.near_matches(read_entries(file))
     :check(file) => report.agreement(crosscheck.read(io.read_text(file.path())))
+    :write(file, write) if write.in_place => {
+      write_in_place(file.path(), write.shorthand)
+      ""
+    }
+    :write(file, write) => rewrite.dictionary_text(io.read_text(file.path()), write.shorthand)
   }
 }
 
@@ -50,6 +83,8 @@ fn main() -> u8 {
     return match failure {
       dictionary.Unreadable(e) => report_problems(e.bad_lines.map(bad => bad.message()))
       crosscheck.Disagreement(e) => report_problems(e.messages)
+      rewrite.Miswritten(_) =>
+        io.report(1, "signs: the old writer changed an entry, so nothing was written")
       io.Error(e) => io.report(2, "signs: {e}")
     }
   }

@@ -1,5 +1,8 @@
 // These tests run the real main on a simulated machine.
-import server/scenarios { CommandResult, run_command, start_command, write_file }
+import server/scenarios {
+  CommandResult, check_all_or_nothing, check_concurrent, read_file, run_command, start_command,
+  write_file,
+}
 
 const samples: [u8] = embed "../samples/dictionary.txt"
 
@@ -73,6 +76,33 @@ test "the old reader agrees about the samples" with scenarios {
   })
 }
 
+const short = "CASA | BR | > | = B.peito.toque  # note\n"
+const long = "CASA | BR | > | B.peito.toque & B.peito.toque  # note\n"
+
+test "write only changes the file when it's asked to" with scenarios {
+  with_dictionary(short, () => {
+    expect run_command("write words") == CommandResult { stdout: long }
+    expect read_file("words") == short
+    expect run_command("write words --in-place") == CommandResult {}
+    expect read_file("words") == long
+    expect run_command("write words --in-place --shorthand") == CommandResult {}
+    expect read_file("words") == short
+  })
+}
+
+test "whatever fails, the file is the old one or the new one" with scenarios {
+  with_dictionary(short, () => check_all_or_nothing("write words --in-place", reads: [
+    "swap words",
+  ]))
+}
+
+test "two commands at once act as if one ran after the other" with scenarios {
+  other = each("write words --in-place", "write words --in-place --shorthand", "swap words")
+  with_dictionary("A|BR|>|=B.peito.toque", () => {
+    check_concurrent("write words --in-place", other, reads: ["swap words"], busy: ["changed"])
+  })
+}
+
 test "a dictionary with mistakes gets a message for each, and no output" with scenarios {
   text = "A | BR | > | B.boca.abre\nB | XX | > | B.boca.abre\nC | BR | > | B.ombro.abre\n"
   stderr = """
@@ -81,16 +111,18 @@ test "a dictionary with mistakes gets a message for each, and no output" with sc
 
     """
   with_dictionary(text, () => {
-    command = each("expand", "swap", "duplicates", "pairs", "check")
+    command = each("expand", "swap", "duplicates", "pairs", "check", "write", "write --in-place")
     expect run_command("{command} words") == CommandResult { exit_code: 1, stderr }
+    expect read_file("words") == text
   })
 }
 
 test "a file that can't be read exits with 2" with scenarios {
   with_dictionary([0xe3], () => {
-    expect run_command("expand x")
+    command = each("expand", "write --in-place")
+    expect run_command("{command} x")
       == CommandResult { exit_code: 2, stderr: "signs: \"x\": no such file or folder\n" }
-    expect run_command("expand words").exit_code == 2
+    expect run_command("{command} words").exit_code == 2
   })
 }
 

@@ -26,6 +26,13 @@ expect_text out 'REUNIÃO (BR, line 12), left-handed'
 expect_exit 0 "$PROGRAM" check dictionary.txt
 expect_text out 'Both readers agree on 19 entries.'
 
+# Writing back changes the text, and none of the expansions.
+"$PROGRAM" expand dictionary.txt > before
+expect_exit 0 "$PROGRAM" write dictionary.txt --in-place
+expect_text dictionary.txt 'DESCULPA | BR | > | Y.queixo.toque & -'
+"$PROGRAM" expand dictionary.txt > after
+cmp before after
+
 expect_exit 2 "$PROGRAM" expand missing
 expect_text err 'no such file or folder'
 
