@@ -1,0 +1,104 @@
+#!/usr/bin/env python3
+"""Runs every command of the built program on a dictionary as large as a printed one.
+
+The matches are compared with a model that has only the old reader's steps to go on.
+An argument sets another number of entries, for timing.
+"""
+import collections
+import itertools
+import os
+import pathlib
+import random
+import subprocess
+import sys
+import time
+
+sys.dont_write_bytecode = True
+sys.path.insert(0, str(pathlib.Path(__file__).resolve().parent.parent / "legacy"))
+
+import libras
+
+SIZE = int(sys.argv[1]) if len(sys.argv) > 1 else 15_000
+FEATURES = ["handshape", "place", "movement"]
+rng = random.Random(1)
+
+
+def random_line():
+    def held():
+        return rng.choice("ABCDEFGILMNOPRSTUVWXY145") + "." + rng.choice(
+            "testa nariz boca queixo barriga olho< orelha> bochecha< ombro< ombro> peito peito> neutro neutro<".split()
+        )
+
+    def pose():
+        return held() + "." + rng.choice("parado toque cima baixo frente tras abre fecha torce reto< reto> arco< circulo>".split())
+
+    def phrase():
+        form = rng.choice([pose(), f"= {pose()}", f"~ {pose()}", f"{pose()} / {held()}", f"{pose()} & {pose()}"])
+        return form + rng.choice(["", "", " *2", " *3"])
+
+    steps = " ; ".join(phrase() for _ in range(rng.choice([1, 1, 2, 3])))
+    word = f"PALAVRA {rng.randrange(200)}"  # There are few words, so that variants turn up.
+    return f"{word} | {rng.choice(['BR', 'BR', 'SP', 'RJ'])} | {rng.choice('<>>>')} | {steps}\n"
+
+
+def run(*arguments):
+    start = time.monotonic()
+    output = subprocess.run([os.environ["PROGRAM"], *arguments], check=True, stdout=subprocess.PIPE).stdout
+    print(f"{' '.join(arguments)}: {time.monotonic() - start:.2f} s")
+    return output.decode()
+
+
+def right_handed_poses(entry):
+    if entry["hand"] == ">":
+        return [hand for step in entry["steps"] for hand in step]
+    return [hand and libras.mirror(hand) for step in entry["steps"] for hand in reversed(step)]
+
+
+def expected_matches(entries):
+    """Two signs that match agree in at least two features, so only those are compared."""
+    groups = collections.defaultdict(list)
+    for entry in entries:
+        poses = right_handed_poses(entry)
+        entry["features"] = [tuple(pose and pose[at] for pose in poses) for at in range(3)]
+        for shared in itertools.combinations(enumerate(entry["features"]), 2):
+            groups[shared].append(entry)
+
+    lines = set()
+    for group in groups.values():
+        for a, b in itertools.combinations(group, 2):
+            differing = [name for name, x, y in zip(FEATURES, a["features"], b["features"]) if x != y]
+            if a["word"] != b["word"]:
+                if len({a["region"], b["region"]} - {"BR"}) == 2:
+                    continue
+                heading = f"contrasting pair, by {differing[0]}" if differing else "homonyms"
+            elif differing:
+                heading = f"variants of one word, by {differing[0]}"
+            elif a["region"] == b["region"]:
+                heading = "duplicates"
+            else:
+                continue
+            lines.add(f"{heading}: " + " and ".join("{word} ({region}, line {line})".format(**e) for e in (a, b)))
+    return sorted(lines)
+
+
+def save(name, text):
+    pathlib.Path(name).write_text(text, encoding="utf-8")
+
+
+lines = [random_line() for _ in range(SIZE - 100)]
+text = "".join(lines + rng.sample(lines, 100))  # Duplicates are too rare to leave to chance.
+save("large.txt", text)
+assert run("check", "large.txt") == f"Both readers agree on {SIZE:,} entries.\n"
+
+matches = run("duplicates", "large.txt") + run("pairs", "large.txt")
+assert sorted(matches.splitlines()) == expected_matches(libras.read(text))
+assert {line.split()[0] for line in matches.splitlines()} == {"duplicates:", "homonyms:", "contrasting", "variants"}
+
+save("swapped.txt", run("swap", "large.txt"))
+assert run("swap", "swapped.txt") == text
+assert run("duplicates", "swapped.txt") + run("pairs", "swapped.txt") == matches
+
+expansions = run("expand", "large.txt")
+for options in [[], ["--shorthand"]]:
+    run("write", "large.txt", "--in-place", *options)
+    assert run("expand", "large.txt") == expansions
