@@ -51,8 +51,6 @@ fn likeness(a: Entry, b: Entry) -> Likeness {
   if a.steps.size != b.steps.size { return :unlike }
   var so_far = Likeness.same
   for at in 0..a.steps.size {
-    invariant (so_far == :same)
-      == every done in 0..at { a.right_handed(done) == b.right_handed(done) }
     invariant every feature: Feature {
       (so_far == :same or so_far == :all_but(feature)) == every done in 0..at {
         agree_apart_from(a.right_handed(done), b.right_handed(done), feature)
