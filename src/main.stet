@@ -46,7 +46,7 @@ fn swapped(file: cli.File) -> Text {
   swap.dominant_hand(text).into_text() else panic("a swap only exchanges ASCII characters")
 }
 
-// Fails if someone has saved the file meanwhile, so as not to lose their work.
+// Fails if someone has saved the file during the rewrite, so as not to lose their work.
 fn write_in_place(path: Path, use_shorthand: Bool) {
   seen = file_changes.snapshot(path)
   contents = seen.bytes else fail io.error(path, :missing)

@@ -1,4 +1,5 @@
 // These tests run the real main on a simulated machine.
+import sim
 import server/scenarios {
   CommandResult, check_all_or_nothing, check_concurrent, read_file, run_command, start_command,
   write_file,
@@ -100,6 +101,31 @@ test "two commands at once act as if one ran after the other" with scenarios {
   other = each("write words --in-place", "write words --in-place --shorthand", "swap words")
   with_dictionary("A|BR|>|=B.peito.toque", () => {
     check_concurrent("write words --in-place", other, reads: ["swap words"], busy: ["changed"])
+  })
+}
+
+test "a write gives way to an editor that saves before its last look at the file" with scenarios {
+  saved = "# saved by an editor\n"
+  with_dictionary(short, () => {
+    var outcomes = List<(Int, Bool)>()
+    for operation in 1..=40 {
+      write_file("words", short)
+      (write, save) = sim.pause_at_file_operation(
+        operation,
+        1m,
+        () => run_command("write words --in-place"),
+        _ => write_file("words", saved),
+      )
+
+      if save is not none {
+        outcomes.push((Int(write.exit_code), read_file("words") == saved))
+      }
+    }
+
+    // The editor saves before the read, before the last look, between that and the rename, or
+    // after. An editor takes no lock, so nothing can rule out the third.
+    outcomes.dedup()
+    expect outcomes == [(0, true), (2, true), (0, false), (0, true)]
   })
 }
 

@@ -31,3 +31,12 @@ test "a writer that loses, merges or changes an entry is caught" {
   Legacy.write.answer_next(written.split(',').map(line => copy line))
   expect dictionary_text("{first}\n{second}\n", use_shorthand: false) fails Miswritten {}
 }
+
+test "nothing is written if the old reader disagrees" {
+  Legacy.read.answer_next([])
+  expect dictionary_text(
+    "A | BR | > | B.boca.abre",
+    use_shorthand: false,
+  ) fails crosscheck.Disagreement { .. }
+  expect Legacy.write never called
+}
