@@ -18,3 +18,16 @@
 5. No duplicate or contrasting pair in the dictionary is missed.
 6. Writing back never changes what an entry means, and never loses an entry or a comment.
 7. If the old reader understands an entry differently, I'm told, and nothing is written.
+
+## Other rules
+- Words are the same whatever their case and spacing, but accents count: AVÔ isn't AVÓ.
+- Signs with different numbers of steps, or different hands at rest, are never a near match.
+- Entries are compared by dominant and other hand, so the HAND field matters even if both hands
+  are spelled out.
+- One word with the same sign in two regions isn't listed at all, even if one of them is BR.
+- If any line has a mistake, every command reports the first mistake of each such line, and does
+  nothing else.
+- Finding duplicates or pairs isn't a failure: the exit code is still 0.
+- `write` keeps comments, blank lines and line endings, but not the spacing inside an entry.
+- `write --in-place` fails if someone saves the file while it works. An editor's save in the last
+  instant before the file is replaced can't be noticed, so close the dictionary first.
