@@ -6,6 +6,7 @@ import system
 import ./crosscheck
 import ./dictionary
 import ./entries { Entry }
+import ./legacy { Legacy }
 import ./report
 import ./rewrite
 import ./swap
@@ -56,6 +57,14 @@ fn write_in_place(path: Path, use_shorthand: Bool) {
 
 fn run(command: Command) -> Text {
   claim if command is not :write(_, Write { in_place: true, .. }) { write_in_place never called }
+
+  // `check` only succeeds if the old reader was given the whole file, and found the same entries.
+  claim if succeeds and command is :check(file) {
+    any io.read_text(path, _) returned text {
+      path == file.path()
+        and Legacy.read(text) returned crosscheck.in_old_form(dictionary.read(text))
+    }
+  }
 
   match command {
     :expand(file) => report.expansions(read_entries(file))

@@ -91,6 +91,20 @@ test "write only changes the file when it's asked to" with scenarios {
   })
 }
 
+test "a disagreement is reported, and nothing is printed or written" with scenarios {
+  stderr = """
+    signs: line 1: the new reader finds CASA | BR | > | right B.peito.toque, left B.peito.toque
+    signs: line 1: the old reader finds CASA | BR | > | right B.peito.toque, left -
+
+    """
+  with_dictionary(short, () => {
+    command = each("check", "write", "write --in-place", "write --in-place --shorthand")
+    Legacy.read.answer_next(Legacy.read("CASA | BR | > | B.peito.toque"))
+    expect run_command("{command} words") == CommandResult { exit_code: 1, stderr }
+    expect read_file("words") == short
+  })
+}
+
 test "whatever fails, the file is the old one or the new one" with scenarios {
   with_dictionary(short, () => check_all_or_nothing("write words --in-place", reads: [
     "swap words",
