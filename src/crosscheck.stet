@@ -4,7 +4,7 @@ import ./entries { Entry }
 import ./legacy { Legacy, OldEntry, OldPose, OldStep }
 import ./signs { Pose }
 
-pub data Disagreement { messages: List<Text> }
+pub data Disagreement { messages: List<Text> } where messages.size > 0
 
 // Reads a dictionary with both readers, and fails unless they find the same entries.
 pub fn read(text: Str) -> List<Entry> {

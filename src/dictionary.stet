@@ -22,7 +22,7 @@ pub fn lines(text: Str) -> List<Line> {
 }
 
 pub data BadLine { line: Int, mistake: Mistake }
-pub data Unreadable { bad_lines: List<BadLine> }
+pub data Unreadable { bad_lines: List<BadLine> } where bad_lines.size > 0
 
 pub fn BadLine.message(self) -> Text { "line {@line}: {@mistake.message()}" }
 

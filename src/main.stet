@@ -82,11 +82,27 @@ fn run(command: Command) -> Text {
 
 // Prints each message on standard error, with any control characters escaped.
 fn report_problems(messages: [Text]) -> u8 {
+  claim result == 1 and io.report.calls.size == messages.size
+
   for message in messages { _ = io.report(1, "signs: {system.unquoted_line(message)}") }
   1
 }
 
 fn main() -> u8 {
+  // A command that fails never looks as if it had worked.
+  claim if run failed _ { result != 0 and io.with_stdout never called }
+  claim after run(_) failed _ { io.report called }
+
+  // A command that works prints just its output, or else says that some was lost.
+  claim every run(_) returned output { result == 3 or (result == 0 and io.printed() == output) }
+
+  // Nothing catches a disagreement or a bad rewrite and carries on, and the user is always told.
+  claim if crosscheck.read failed _ or rewrite.dictionary_text failed _ {
+    result == 1
+      and io.with_stdout never called
+      and file_changes.Snapshot.replace_if_unchanged never called
+  }
+
   options = cli.read<Options>("signs") catch e { return cli.report(e) }
   output = run(options.command) catch failure {
     return match failure {

@@ -105,6 +105,16 @@ test "a disagreement is reported, and nothing is printed or written" with scenar
   })
 }
 
+test "so is an entry that the old writer changes" with scenarios {
+  stderr = "signs: the old writer changed an entry, so nothing was written\n"
+  with_dictionary(short, () => {
+    command = each("write", "write --in-place", "write --in-place --shorthand")
+    Legacy.write.answer_next(["CASA | BR | > | B.peito.toque"])
+    expect run_command("{command} words") == CommandResult { exit_code: 1, stderr }
+    expect read_file("words") == short
+  })
+}
+
 test "whatever fails, the file is the old one or the new one" with scenarios {
   with_dictionary(short, () => check_all_or_nothing("write words --in-place", reads: [
     "swap words",
@@ -163,6 +173,14 @@ test "a file that can't be read exits with 2" with scenarios {
     expect run_command("{command} x")
       == CommandResult { exit_code: 2, stderr: "signs: \"x\": no such file or folder\n" }
     expect run_command("{command} words").exit_code == 2
+  })
+}
+
+test "so does a wrong command line" with scenarios {
+  with_dictionary(short, () => {
+    refused = run_command(each("", "write", "merge words", "swap words --in-place"))
+    expect (refused.exit_code, refused.stdout) == (2, "")
+    expect read_file("words") == short
   })
 }
 

@@ -36,5 +36,11 @@ cmp before after
 expect_exit 2 "$PROGRAM" expand missing
 expect_text err 'no such file or folder'
 
+# Output that's lost to a full disk isn't taken for a whole dictionary.
+if [ -w /dev/full ]; then
+  expect_exit 3 sh -c '"$PROGRAM" write dictionary.txt > /dev/full'
+  expect_text err 'the output is incomplete'
+fi
+
 expect_exit 0 "$PROGRAM" --help
 expect_text out usage
