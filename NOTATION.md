@@ -7,7 +7,8 @@ with a byte-order mark. Spaces and tabs may go around any symbol, but not inside
     CASA | BR     | >    | = B.neutro.toque *2
 
 - **WORD** is the Portuguese gloss. It can't hold `|`, `#`, `<`, `>` or a control character.
-- **REGION** is a state's two capital letters, such as `SP`, or `BR` for the whole country.
+- **REGION** is `BR` for the whole country, or the two capital letters of a state or the Federal
+  District: `AC AL AM AP BA CE DF ES GO MA MG MS MT PA PB PE PI PR RJ RN RO RR RS SC SE SP TO`.
 - **HAND** is the dominant hand: `>` for the right, and `<` for the left.
 - **STEPS** is one or more of the forms below, with `;` between them.
 
