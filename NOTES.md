@@ -20,7 +20,8 @@
 7. If the old reader understands an entry differently, I'm told, and nothing is written.
 
 ## Other rules
-- Words are the same whatever their case and spacing, but accents count: AVÔ isn't AVÓ.
+- Words are the same whatever their case, and however wide the gaps in them are. Accents count, and
+  so does having a gap: AVÔ isn't AVÓ, and POR QUE isn't PORQUE.
 - Signs with different numbers of steps, or different hands at rest, are never a near match.
 - Entries are compared by dominant and other hand, so the HAND field matters even if both hands
   are spelled out.

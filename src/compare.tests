@@ -40,6 +40,12 @@ test "a duplicate may have other shorthand, the other hand, or another spelling"
   expect between("AVÔ | SP | > | S.queixo.toque", "AVÓ | SP | > | S.queixo.toque") == :homonyms
 }
 
+test "a gap makes another word, so its sign isn't a duplicate or a variant" {
+  first = "POR QUE | BR | > | D.neutro.toque"
+  expect between(first, "PORQUE | BR | > | D.neutro.toque") == :homonyms
+  expect between(first, "PORQUE | BR | > | D.testa.toque") == :contrast(:place)
+}
+
 test "regional variants are neither duplicates nor a contrasting pair" {
   other = each("RJ", "BR")
   expect between("VERDE | SP | > | V.queixo.frente", "VERDE | {other} | > | V.queixo.frente")

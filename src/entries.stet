@@ -44,7 +44,8 @@ pub data Entry {
   steps: List<Step>,
 }
 
-// Words are the same whatever their case and spacing, but accents count: AVÔ isn't AVÓ.
+// Words are the same whatever their case, and however wide the gaps in them are. Accents count, and
+// so does having a gap: AVÔ isn't AVÓ, and POR QUE isn't PORQUE.
 pub fn word_key(word: Str) -> Text { unicode.name_key(unicode.words(word).join(" ")) }
 
 // A step as a right-handed signer makes it, which is how entries are compared.

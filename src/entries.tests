@@ -1,0 +1,46 @@
+test "case, the kind of space and the way that an accent is typed don't make another word" {
+  spelling =
+    each("por quê", "Por  Quê", "POR\u{a0}QUÊ", "\u{a0}POR \u{2003}QUÊ\u{a0}", "POR QUE\u{302}")
+
+  expect word_key(spelling) == word_key("POR QUÊ")
+}
+
+test "a gap, an accent, a hyphen, a number or another order does" {
+  words = [
+    "POR QUE", "PORQUE", "POR QUÊ", "PORQUÊ", "POR-QUE", "PO RQUE", "QUE POR", "POR", "POR POR",
+    "MAÇÃ", "MAÇA", "MACA", "MANGA", "MANGA 1", "MANGA 2", "MANGA (fruta)",
+  ]
+
+  expect Set.of(words.map(word => word_key(word))).size == words.size
+}
+
+// A piece of a word, and the letter that a reader sees in it.
+table Piece      | typed: Str | seen: Str {
+  small          | "a"        | "A"
+  capital        | "A"        | "A"
+  accented       | "ã"        | "Ã"
+  accent_apart   | "A\u{303}" | "Ã"
+  hyphen         | "-"        | "-"
+  space          | " "        | " "
+  no_break_space | "\u{a0}"   | " "
+}
+
+fn typed(pieces: [Piece]) -> Text { pieces.map(piece => piece.typed).join("") }
+
+fn seen(pieces: [Piece]) -> List<Text> {
+  letters = pieces.map(piece => piece.seen).join("")
+  letters.words().map(part => copy part)
+}
+
+test "two spellings of up to four pieces are one word just when a reader sees the same parts" {
+  var spellings: List<List<Piece>> = [[]]
+  var by_key = Map<Text, List<Text>>(), by_parts = Map<List<Text>, Text>()
+  for _ in 0..4 {
+    spellings = spellings.flat_map(start => Piece.all.map(piece => start + [piece]))
+    for pieces in spellings {
+      key = word_key(typed(pieces))
+      expect by_key.get_or_insert(key, seen(pieces)) == seen(pieces)
+      expect by_parts.get_or_insert(seen(pieces), key) == key
+    }
+  }
+}
