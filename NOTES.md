@@ -22,6 +22,8 @@
 ## Other rules
 - Words are the same whatever their case, and however wide the gaps in them are. Accents count, and
   so does having a gap: AVÔ isn't AVÓ, and POR QUE isn't PORQUE.
+- Characters that can't be seen, such as a soft hyphen or a byte-order mark, don't make another
+  word. They stay in the file.
 - Signs with different numbers of steps, or different hands at rest, are never a near match.
 - Entries are compared by dominant and other hand, so the HAND field matters even if both hands
   are spelled out.

@@ -46,7 +46,14 @@ pub data Entry {
 
 // Words are the same whatever their case, and however wide the gaps in them are. Accents count, and
 // so does having a gap: AVÔ isn't AVÓ, and POR QUE isn't PORQUE.
-pub fn word_key(word: Str) -> Text { unicode.name_key(unicode.words(word).join(" ")) }
+pub fn word_key(word: Str) -> Text { unicode.name_key(unicode.words(visible(word)).join(" ")) }
+
+// Leaves out what nobody can see, such as a soft hyphen in pasted text, or the byte-order mark that
+// stays in the middle when two files are joined.
+fn visible(word: Str) -> Text {
+  if word.is_ascii() { return word }
+  unicode.split_where(word, c => unicode.is_default_ignorable(c)).join("")
+}
 
 // A step as a right-handed signer makes it, which is how entries are compared.
 pub fn Entry.right_handed(self, at: Size) -> Step {

@@ -5,6 +5,10 @@ test "case, the kind of space and the way that an accent is typed don't make ano
   expect word_key(spelling) == word_key("POR QUÊ")
 }
 
+test "nor does a character that can't be seen" {
+  expect word_key(each("\u{feff}MÃE", "MÃE\u{200b}", "MA\u{2060}\u{303}E")) == word_key("MÃE")
+}
+
 test "a gap, an accent, a hyphen, a number or another order does" {
   words = [
     "POR QUE", "PORQUE", "POR QUÊ", "PORQUÊ", "POR-QUE", "PO RQUE", "QUE POR", "POR", "POR POR",
@@ -22,6 +26,7 @@ table Piece      | typed: Str | seen: Str {
   accent_apart   | "A\u{303}" | "Ã"
   hyphen         | "-"        | "-"
   space          | " "        | " "
+  soft_hyphen    | "\u{ad}"   | ""
   no_break_space | "\u{a0}"   | " "
 }
 

@@ -70,6 +70,14 @@ test "the samples' near matches are listed by feature" with scenarios {
   })
 }
 
+test "joining two files that have byte-order marks hides no duplicate" with scenarios {
+  notebook = "\u{feff}CASA | BR | > | = B.peito.toque\n"
+  stdout = "duplicates: CASA (BR, line 1) and \u{feff}CASA (BR, line 2)\n"
+  with_dictionary(notebook + notebook, () => {
+    expect run_command("duplicates words") == CommandResult { stdout }
+  })
+}
+
 test "the old reader agrees about the samples" with scenarios {
   with_dictionary(samples, () => {
     expect run_command("check words")
