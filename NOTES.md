@@ -31,6 +31,7 @@
 - If any line has a mistake, every command reports the first mistake of each such line, and does
   nothing else.
 - Finding duplicates or pairs isn't a failure: the exit code is still 0.
-- `write` keeps comments, blank lines and line endings, but not the spacing inside an entry.
+- `write` keeps comments, blank lines and line endings, but not the spacing inside an entry. It fails
+  if the old writer adds a comment or a line of its own.
 - `write --in-place` fails if someone saves the file while it works. An editor's save in the last
   instant before the file is replaced can't be noticed, so close the dictionary first.

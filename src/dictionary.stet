@@ -9,16 +9,33 @@ const byte_order_mark = "\u{feff}"
 pub data Line { before: Str, code: Str, after: Str }
 
 pub fn lines(text: Str) -> List<Line> {
+  claim result.size == text.bytes.parts('\n').size
+  claim every at, line in result { line.is_split_from(text.bytes.parts('\n')[at]) }
+
   var found = List<Line>()
-  for line in text.split('\n') {
-    body = if found.is_empty() { line.trim_prefix(byte_order_mark) } else { line }
-    (padded, _) = body.trim_suffix("\r").cut('#')
-    code = padded.trim_chars(notation.blanks)
-    start = line.size - body.size + padded.skip(0, notation.blanks)
-    found.push(Line { before: line[..start], code, after: line[start + code.size..] })
+  for index, line in text.split('\n').list() {
+    invariant found.size == index
+    invariant every at, done in found { done.is_split_from(text.bytes.parts('\n')[at]) }
+
+    found.push(split_line(line, is_first: index == 0))
   }
 
   found
+}
+
+fn split_line(line: Str, is_first: Bool) -> Line {
+  claim result.is_split_from(line)
+
+  body = if is_first { line.trim_prefix(byte_order_mark) } else { line }
+  (padded, _) = body.trim_suffix("\r").cut('#')
+  code = padded.trim_chars(notation.blanks)
+  start = line.size - body.size + padded.skip(0, notation.blanks)
+  Line { before: line[..start], code, after: line[start + code.size..] }
+}
+
+// The parts hold all of the line, and any comment is in the last one.
+pub spec fn Line.is_split_from(self, line: [u8]) -> Bool {
+  @before + @code + @after == line and not @before.has('#') and not @code.has('#')
 }
 
 pub data BadLine { line: Int, mistake: Mistake }

@@ -32,6 +32,12 @@ test "a writer that loses, merges or changes an entry is caught" {
   expect dictionary_text("{first}\n{second}\n", use_shorthand: false) fails Miswritten {}
 }
 
+test "a writer that would change a comment, or move it to another line, is caught" {
+  entry = "A | BR | > | B.boca.abre"
+  Legacy.write.answer_next([entry + each(" # and", "#", "\n")])
+  expect dictionary_text("{entry} # note", use_shorthand: false) fails Miswritten {}
+}
+
 test "nothing is written if the old reader disagrees" {
   Legacy.read.answer_next([])
   expect dictionary_text(
