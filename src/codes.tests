@@ -40,7 +40,7 @@ const capitals = "ABCDEFGHIJKLMNOPQRSTUVWXYZ"
 test "the regions are BR, the 26 states and the Federal District" {
   codes = listed("District:") + ["BR"]
   expect codes.size == 28
-  expect Region.all.map(region => region.code()).sorted() == codes.sorted()
+  expect Region.all.map(region => "{region.code}").sorted() == codes.sorted()
 
   pairs = capitals.char_list().flat_map(first => capitals.chars.map(second => "{first}{second}"))
   expect_just(codes, pairs + ["", "sp", "S", "SPA"], "A | ? | > | B.boca.abre & -")

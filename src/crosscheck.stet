@@ -25,7 +25,7 @@ pub fn in_old_form(found: [Entry]) -> List<OldEntry> {
   found.map(entry => OldEntry {
     line: entry.line,
     word: entry.word,
-    region: entry.region.code(),
+    region: entry.region.code,
     hand: entry.dominant.code,
     steps: entry.hands().map(hands => OldStep {
       right: hands.right.map(pose => old_pose(pose)),

@@ -3,37 +3,36 @@ import unicode
 import ./signs { Pose, Side, Step }
 
 // Brazil's states, and br for a sign that's used in the whole country.
-pub type Region =
-  | br
-  | ac
-  | al
-  | am
-  | ap
-  | ba
-  | ce
-  | df
-  | es
-  | go
-  | ma
-  | mg
-  | ms
-  | mt
-  | pa
-  | pb
-  | pe
-  | pi
-  | pr
-  | rj
-  | rn
-  | ro
-  | rr
-  | rs
-  | sc
-  | se
-  | sp
-  | to
-
-pub fn Region.code(self) -> Text { @name.upper_ascii() }
+pub table Region | code: Str {
+  br             | "BR"
+  ac             | "AC"
+  al             | "AL"
+  am             | "AM"
+  ap             | "AP"
+  ba             | "BA"
+  ce             | "CE"
+  df             | "DF"
+  es             | "ES"
+  go             | "GO"
+  ma             | "MA"
+  mg             | "MG"
+  ms             | "MS"
+  mt             | "MT"
+  pa             | "PA"
+  pb             | "PB"
+  pe             | "PE"
+  pi             | "PI"
+  pr             | "PR"
+  rj             | "RJ"
+  rn             | "RN"
+  ro             | "RO"
+  rr             | "RR"
+  rs             | "RS"
+  sc             | "SC"
+  se             | "SE"
+  sp             | "SP"
+  to             | "TO"
+}
 
 pub data Entry {
   line: Int,

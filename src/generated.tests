@@ -29,7 +29,7 @@ fn phrase_text(phrase: Phrase) -> Text {
 }
 
 pub fn Sample.line(self) -> Text {
-  var line = "AVÓ  | {@region.code()} | {@dominant.code} | {phrase_text(@first)}"
+  var line = "AVÓ  | {@region.code} | {@dominant.code} | {phrase_text(@first)}"
   for phrase in @rest { line.add("; {phrase_text(phrase)}") }
   line + if @has_comment { "  # see <AVÔ>\r\n" } else { "\n" }
 }

@@ -1,5 +1,6 @@
 // Reads one entry, in the notation that NOTATION.md describes.
 import ./entries { Entry, Region }
+import ./grammar
 import ./shorthand { Form, Phrase, Times }
 import ./signs { Area, Handshape, Motion, Movement, Place, Pose, Side, Step }
 
@@ -27,6 +28,8 @@ pub data Mistake { expected: Expected, found: Text }
 pub fn Mistake.message(self) -> Text { "expected {@expected.description}, but found \"{@found}\"" }
 
 pub fn read_entry(line: Int, text: Str) -> Entry {
+  claim succeeds == grammar.is_entry(text)
+
   [word, region, dominant, steps] = text.split('|').map(field => field.trim_chars(blanks))
     else fail Mistake { expected: :fields, found: text }
   Entry {
@@ -41,7 +44,14 @@ pub fn read_entry(line: Int, text: Str) -> Entry {
 
 // A word can't hold a side, so swapping the dominant hand can't change it.
 fn read_word(found: Str) -> Str {
-  if found.is_empty() or found.chars.any(c => c is '<' | '>' or Int(c) is 0..=0x1f | 0x7f..=0x9f) {
+  claim succeeds == grammar.is_word(found)
+
+  prove found.chars.remaining().map(c => Int(c)) == utf8_chars(found) by {
+    prove found.char_list() == found.chars.remaining()
+  }
+
+  has_control = found.chars.any(c => Int(c) is 0..=0x1f | 0x7f..=0x9f)
+  if found.is_empty() or found.has('<') or found.has('>') or has_control {
     fail Mistake { expected: :word, found }
   }
 
@@ -49,18 +59,28 @@ fn read_word(found: Str) -> Str {
 }
 
 fn read_region(found: Str) -> Region {
-  Region.all.first_where(region => region.code() == found)
+  claim succeeds == grammar.is_region(found)
+
+  Region.all.first_where(region => region.code == found)
     else fail Mistake { expected: :region, found }
 }
 
 fn read_dominant(found: Str) -> Side {
+  claim succeeds == grammar.is_side(found)
+
   Side.all.first_where(side => side.code == found)
     else fail Mistake { expected: :dominant_hand, found }
 }
 
-fn read_phrases(text: Str) -> List<Phrase> { text.split(';').map(phrase => read_phrase(phrase)) }
+fn read_phrases(text: Str) -> List<Phrase> {
+  claim succeeds == grammar.is_steps(text)
+
+  text.split(';').map(phrase => read_phrase(phrase))
+}
 
 fn read_phrase(text: Str) -> Phrase {
+  claim succeeds == grammar.is_phrase(text)
+
   (form, times) = text.cut('*')
   Phrase { form: read_form(form.trim_chars(blanks)), times: read_times(times) }
 }
@@ -72,6 +92,8 @@ fn read_times(after_star: Str?) -> Times {
 }
 
 fn read_form(text: Str) -> Form {
+  claim succeeds == grammar.is_form(text)
+
   if text.strip_prefix("=") is some(pose) { return :mirrored(read_pose(pose)) }
   if text.strip_prefix("~") is some(pose) { return :alternating(read_pose(pose)) }
 
@@ -98,6 +120,8 @@ fn read_hand(text: Str) -> Pose? {
 }
 
 fn read_pose(text: Str) -> Pose {
+  claim succeeds == grammar.is_pose(text)
+
   found = text.trim_chars(blanks)
   [handshape, place, movement] = found.split('.').list()
     else fail Mistake { expected: :pose, found }
@@ -109,11 +133,15 @@ fn read_pose(text: Str) -> Pose {
 }
 
 fn read_handshape(found: Str) -> Handshape {
+  claim succeeds == grammar.is_handshape(found)
+
   Handshape.all.first_where(handshape => handshape.code == found)
     else fail Mistake { expected: :handshape, found }
 }
 
 fn read_place(found: Str) -> Place {
+  claim succeeds == grammar.is_place(found)
+
   (code, side) = cut_side(found)
   area = Area.all.first_where(area => area.code == code)
     else fail Mistake { expected: :place, found }
@@ -122,6 +150,8 @@ fn read_place(found: Str) -> Place {
 }
 
 fn read_movement(found: Str) -> Movement {
+  claim succeeds == grammar.is_movement(found)
+
   (code, toward) = cut_side(found)
   motion = Motion.all.first_where(motion => motion.code == code)
     else fail Mistake { expected: :movement, found }

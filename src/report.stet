@@ -6,7 +6,7 @@ import ./matches { Match }
 import ./signs
 
 // The region is always shown, so that one variant can't be taken for another.
-fn label(entry: Entry) -> Text { "{entry.word} ({entry.region.code()}, line {entry.line})" }
+fn label(entry: Entry) -> Text { "{entry.word} ({entry.region.code}, line {entry.line})" }
 
 pub fn expansions(entries: [Entry]) -> Text { entries.map(entry => expansion(entry)).join("\n") }
 
