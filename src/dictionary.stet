@@ -1,5 +1,6 @@
 // Reads a whole dictionary: its lines, comments and entries.
 import ./entries { Entry }
+import ./grammar
 import ./notation { Mistake }
 
 const byte_order_mark = "\u{feff}"
@@ -10,12 +11,12 @@ pub data Line { before: Str, code: Str, after: Str }
 
 pub fn lines(text: Str) -> List<Line> {
   claim result.size == text.bytes.parts('\n').size
-  claim every at, line in result { line.is_split_from(text.bytes.parts('\n')[at]) }
+  claim every at, line in result { line.is_split_from(text.bytes.parts('\n')[at], at == 0) }
 
   var found = List<Line>()
   for index, line in text.split('\n').list() {
     invariant found.size == index
-    invariant every at, done in found { done.is_split_from(text.bytes.parts('\n')[at]) }
+    invariant every at, done in found { done.is_split_from(text.bytes.parts('\n')[at], at == 0) }
 
     found.push(split_line(line, is_first: index == 0))
   }
@@ -24,7 +25,7 @@ pub fn lines(text: Str) -> List<Line> {
 }
 
 fn split_line(line: Str, is_first: Bool) -> Line {
-  claim result.is_split_from(line)
+  claim result.is_split_from(line, is_first)
 
   body = if is_first { line.trim_prefix(byte_order_mark) } else { line }
   (padded, _) = body.trim_suffix("\r").cut('#')
@@ -34,9 +35,17 @@ fn split_line(line: Str, is_first: Bool) -> Line {
 }
 
 // The parts hold all of the line, and any comment is in the last one.
-pub spec fn Line.is_split_from(self, line: [u8]) -> Bool {
-  @before + @code + @after == line and not @before.has('#') and not @code.has('#')
+pub spec fn Line.is_split_from(self, line: [u8], is_first: Bool) -> Bool {
+  content = grammar.content(line, is_first)
+  @before + @code + @after == line
+    and not @before.has('#')
+    and not @code.has('#')
+    and @code == grammar.entry_part(content)
+    and @has_lone_return() == (content.cut('#').1 is some(comment) and comment.has('\r'))
 }
+
+// In a file whose lines end with CR alone, the first comment would hide all the entries after it.
+fn Line.has_lone_return(self) -> Bool { @after.trim_suffix("\r").has('\r') }
 
 pub data BadLine { line: Int, mistake: Mistake }
 pub data Unreadable { bad_lines: List<BadLine> } where bad_lines.size > 0
@@ -45,8 +54,21 @@ pub fn BadLine.message(self) -> Text { "line {@line}: {@mistake.message()}" }
 
 // Fails with every bad line, so that a volunteer can mend them all at once.
 pub fn read(text: Str) -> List<Entry> {
+  claim succeeds == grammar.is_dictionary(text)
+
+  // Each line that has more than a comment gives one entry, in order.
+  claim if succeeds {
+    result.map(entry => entry.line) == entry_lines(text, text.bytes.parts('\n').size)
+  }
+
   var found = List<Entry>(), bad_lines = List<BadLine>()
   for index, line in lines(text) {
+    invariant bad_lines.is_empty() == every at in 0..index {
+      grammar.is_line(grammar.content(text.bytes.parts('\n')[at], at == 0))
+    }
+
+    invariant if bad_lines.is_empty() { found.map(entry => entry.line) == entry_lines(text, index) }
+
     entry = read_line(index + 1, line) catch mistake {
       bad_lines.push(BadLine { line: index + 1, mistake })
       continue
@@ -59,9 +81,16 @@ pub fn read(text: Str) -> List<Entry> {
   found
 }
 
+// The numbers of the lines that hold an entry, among the first `count`.
+spec fn entry_lines(text: [u8], count: Int) -> [Int] {
+  if count <= 0 { return [] }
+  line = text.parts('\n').get(count - 1) else []
+  is_blank = grammar.entry_part(grammar.content(line, count == 1)).size == 0
+  entry_lines(text, count - 1) + if is_blank { [] } else { [count] }
+}
+
 fn read_line(number: Int, line: Line) -> Entry? {
-  // In a file whose lines end with CR alone, the first comment would hide all the entries after it.
-  if line.after.trim_suffix("\r").has('\r') { fail Mistake { expected: :line_end, found: "\r" } }
+  if line.has_lone_return() { fail Mistake { expected: :line_end, found: "\r" } }
 
   if line.code.is_empty() { none } else { notation.read_entry(number, line.code) }
 }

@@ -3,6 +3,23 @@
 
 pub const blanks = ascii_set(" \t")
 
+pub spec fn is_dictionary(text: [u8]) -> Bool {
+  every at, line in text.parts('\n') { is_line(content(line, is_first: at == 0)) }
+}
+
+// A line without a byte-order mark that begins the file, or the CR of a CR LF.
+pub spec fn content(line: [u8], is_first: Bool) -> [u8] {
+  body = if is_first and line.starts_with("\u{feff}") { line[3..] } else { line }
+  if body.ends_with("\r") { body[..body.size - 1] } else { body }
+}
+
+pub spec fn is_line(text: [u8]) -> Bool {
+  (entry_part(text).size == 0 or is_entry(entry_part(text)))
+    and not (text.cut('#').1 is some(comment) and comment.has('\r'))
+}
+
+pub spec fn entry_part(line: [u8]) -> [u8] { line.cut('#').0.trim_chars(blanks) }
+
 pub spec fn is_entry(text: [u8]) -> Bool {
   text.parts('|') is [word, region, hand, steps]
     and is_word(word.trim_chars(blanks))

@@ -29,6 +29,7 @@ pub fn Mistake.message(self) -> Text { "expected {@expected.description}, but fo
 
 pub fn read_entry(line: Int, text: Str) -> Entry {
   claim succeeds == grammar.is_entry(text)
+  claim if succeeds { result.line == line }
 
   [word, region, dominant, steps] = text.split('|').map(field => field.trim_chars(blanks))
     else fail Mistake { expected: :fields, found: text }
