@@ -41,12 +41,6 @@ Write is cli.Cli
 
 fn read_entries(file: cli.File) -> List<Entry> { dictionary.read(io.read_text(file.path())) }
 
-fn swapped(file: cli.File) -> Text {
-  text = io.read_text(file.path())
-  _ = dictionary.read(text)  // In a line with a mistake, < and > might not be sides.
-  swap.dominant_hand(text).into_text() else panic("a swap only exchanges ASCII characters")
-}
-
 // Fails if someone has saved the file during the rewrite, so as not to lose their work.
 fn write_in_place(path: Path, use_shorthand: Bool) {
   seen = file_changes.snapshot(path)
@@ -68,7 +62,7 @@ fn run(command: Command) -> Text {
 
   match command {
     :expand(file) => report.expansions(read_entries(file))
-    :swap(file) => swapped(file)
+    :swap(file) => swap.dictionary_text(io.read_text(file.path()))
     :duplicates(file) => report.duplicates(read_entries(file))
     :pairs(file) => report.near_matches(read_entries(file))
     :check(file) => report.agreement(crosscheck.read(io.read_text(file.path())))

@@ -2,6 +2,31 @@
 //
 // Outside comments, the notation uses < and > for sides and for nothing else. So this works on the
 // text and not on the entries, which keeps the volunteers' shorthand, layout and comments.
+part proofs/swap
+
+import ./dictionary
+import ./grammar { blanks }
+
+// Refuses a dictionary that has a mistake, since < and > might not be sides in that line.
+pub fn dictionary_text(text: Str) -> Text {
+  claim succeeds == grammar.is_dictionary(text)
+  claim if succeeds {
+    result.bytes == dominant_hand(text) and grammar.is_dictionary(result)
+  }
+
+  _ = dictionary.read(text)
+  swapped = dominant_hand(text)
+  proof stays_dictionary(text, swapped)
+
+  // So the panic can't happen.
+  prove is_utf8(swapped) by { stays_utf8(text, swapped) }
+  swapped.into_text() else panic("a swap only exchanges ASCII characters")
+}
+
+// Neither swap is refused.
+pub proof fn swapping_twice_restores_a_dictionary(text: Str) {
+  claim if dictionary.read(text) succeeds { dictionary_text(dictionary_text(text)) == text }
+}
 
 pub fn dominant_hand(text: [u8]) -> List<u8> {
   claim result.size == text.size

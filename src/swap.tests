@@ -1,4 +1,4 @@
-import ./dictionary
+import ./crosscheck
 import ./generated { Sample }
 
 test "a swap keeps the shorthand, the layout and the comments" {
@@ -13,4 +13,11 @@ test "after a swap, each hand does the mirror image of what the other did" (samp
   expect after.dominant != before.dominant
   expect after.hands().map(hands => (hands.right, hands.left))
     == before.hands().map(hands => (hands.left?.mirror_image(), hands.right?.mirror_image()))
+}
+
+test "a swapped dictionary is read alike by both readers, and swaps back" (samples: List<Sample>) {
+  text = generated.dictionary_text(samples)
+  once = dictionary_text(text)
+  expect crosscheck.read(once).size == samples.size
+  expect dictionary_text(once) == text
 }

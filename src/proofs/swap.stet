@@ -1,0 +1,159 @@
+part of swap
+
+// Wherever the notation allows one side it allows the other. So a valid text stays valid however
+// its sides are changed, and these lemmas, one for each part of the grammar, needn't know where the
+// comments are.
+
+spec fn differ_only_in_sides(a: [u8], b: [u8]) -> Bool {
+  a.size == b.size and every at in 0..a.size {
+    a[at] == b[at] or (a[at] is '<' | '>' and b[at] is '<' | '>')
+  }
+}
+
+proof fn stays_utf8(a: [u8], b: [u8]) {
+  require differ_only_in_sides(a, b), is_utf8(a)
+  claim is_utf8(b)
+}
+
+proof fn stays_dictionary(a: [u8], b: [u8]) {
+  require differ_only_in_sides(a, b), grammar.is_dictionary(a)
+  claim grammar.is_dictionary(b)
+
+  splits_alike(a, b, '\n')
+  prove every at, line in b.parts('\n') { grammar.is_line(grammar.content(line, at == 0)) } by {
+    has_content_alike(a.parts('\n')[at], line, at == 0)
+    stays_line(grammar.content(a.parts('\n')[at], at == 0), grammar.content(line, at == 0))
+  }
+}
+
+proof fn has_content_alike(a: [u8], b: [u8], is_first: Bool) {
+  require differ_only_in_sides(a, b)
+  claim differ_only_in_sides(grammar.content(a, is_first), grammar.content(b, is_first))
+}
+
+proof fn stays_line(a: [u8], b: [u8]) {
+  require differ_only_in_sides(a, b), grammar.is_line(a)
+  claim grammar.is_line(b)
+
+  cuts_alike(a, b, '#')
+  trims_alike(a.cut('#').0, b.cut('#').0)
+  stays_entry(grammar.entry_part(a), grammar.entry_part(b))
+}
+
+proof fn stays_entry(a: [u8], b: [u8]) {
+  require differ_only_in_sides(a, b)
+  claim if grammar.is_entry(a) { grammar.is_entry(b) }
+
+  splits_alike(a, b, '|')
+  if a.parts('|').size == 4 {
+    x = a.parts('|')
+    y = b.parts('|')
+    trims_alike(x[0], y[0])
+    trims_alike(x[1], y[1])
+    trims_alike(x[2], y[2])
+    trims_alike(x[3], y[3])
+    stays_word(x[0].trim_chars(blanks), y[0].trim_chars(blanks))
+    stays_region(x[1].trim_chars(blanks), y[1].trim_chars(blanks))
+    stays_side(x[2].trim_chars(blanks), y[2].trim_chars(blanks))
+    stays_steps(x[3].trim_chars(blanks), y[3].trim_chars(blanks))
+  }
+}
+
+proof fn stays_word(a: [u8], b: [u8]) {
+  require differ_only_in_sides(a, b)
+  claim if grammar.is_word(a) { a == b }
+}
+
+proof fn stays_region(a: [u8], b: [u8]) {
+  require differ_only_in_sides(a, b)
+  claim if grammar.is_region(a) { a == b }
+}
+
+proof fn stays_side(a: [u8], b: [u8]) {
+  require differ_only_in_sides(a, b)
+  claim if grammar.is_side(a) { grammar.is_side(b) }
+}
+
+proof fn stays_steps(a: [u8], b: [u8]) {
+  require differ_only_in_sides(a, b)
+  claim if grammar.is_steps(a) { grammar.is_steps(b) }
+
+  splits_alike(a, b, ';')
+  prove every at, phrase in b.parts(';') {
+    if grammar.is_phrase(a.parts(';')[at]) { grammar.is_phrase(phrase) }
+  } by {
+    stays_phrase(a.parts(';')[at], phrase)
+  }
+}
+
+proof fn stays_phrase(a: [u8], b: [u8]) {
+  require differ_only_in_sides(a, b)
+  claim if grammar.is_phrase(a) { grammar.is_phrase(b) }
+
+  cuts_alike(a, b, '*')
+  trims_alike(a.cut('*').0, b.cut('*').0)
+  trims_alike(after(a, '*'), after(b, '*'))
+  stays_form(a.cut('*').0.trim_chars(blanks), b.cut('*').0.trim_chars(blanks))
+}
+
+proof fn stays_form(a: [u8], b: [u8]) {
+  require differ_only_in_sides(a, b)
+  claim if grammar.is_form(a) { grammar.is_form(b) }
+
+  stays_hand(a, b)
+  if a.size > 0 { stays_hand(a[1..], b[1..]) }
+  cuts_alike(a, b, '/')
+  stays_hand(a.cut('/').0, b.cut('/').0)
+  stays_hand(after(a, '/'), after(b, '/'))
+  cuts_alike(a, b, '&')
+  stays_hand(a.cut('&').0, b.cut('&').0)
+  stays_hand(after(a, '&'), after(b, '&'))
+}
+
+proof fn stays_hand(a: [u8], b: [u8]) {
+  require differ_only_in_sides(a, b)
+  claim if grammar.is_pose(a) { grammar.is_pose(b) }
+  claim if grammar.is_held_hand(a) { grammar.is_held_hand(b) }
+  claim if grammar.is_at_rest(a) { grammar.is_at_rest(b) }
+
+  trims_alike(a, b)
+  splits_alike(a.trim_chars(blanks), b.trim_chars(blanks), '.')
+  x = a.trim_chars(blanks).parts('.')
+  y = b.trim_chars(blanks).parts('.')
+  stays_code(x[0], y[0])
+  if x.size > 1 { stays_code(x[1], y[1]) }
+  if x.size > 2 { stays_code(x[2], y[2]) }
+}
+
+proof fn stays_code(a: [u8], b: [u8]) {
+  require differ_only_in_sides(a, b)
+  claim if grammar.is_handshape(a) { grammar.is_handshape(b) }
+  claim if grammar.is_place(a) { grammar.is_place(b) }
+  claim if grammar.is_movement(a) { grammar.is_movement(b) }
+}
+
+proof fn splits_alike(a: [u8], b: [u8], separator: u8) {
+  require differ_only_in_sides(a, b), separator is not '<' | '>'
+  decreases a.size
+  claim a.parts(separator).size == b.parts(separator).size
+  claim every at, part in a.parts(separator) { differ_only_in_sides(part, b.parts(separator)[at]) }
+
+  cuts_alike(a, b, separator)
+  if a.has(separator) {
+    splits_alike(after(a, separator), after(b, separator), separator)
+  }
+}
+
+proof fn cuts_alike(a: [u8], b: [u8], separator: u8) {
+  require differ_only_in_sides(a, b), separator is not '<' | '>'
+  claim a.find_or_end(separator) == b.find_or_end(separator)
+  claim differ_only_in_sides(a.cut(separator).0, b.cut(separator).0)
+  claim differ_only_in_sides(after(a, separator), after(b, separator))
+}
+
+spec fn after(text: [u8], separator: u8) -> [u8] { text.cut(separator).1 else [] }
+
+proof fn trims_alike(a: [u8], b: [u8]) {
+  require differ_only_in_sides(a, b)
+  claim differ_only_in_sides(a.trim_chars(blanks), b.trim_chars(blanks))
+}
