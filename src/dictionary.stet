@@ -61,6 +61,10 @@ pub fn read(text: Str) -> List<Entry> {
     result.map(entry => entry.line) == entry_lines(text, text.bytes.parts('\n').size)
   }
 
+  claim if succeeds {
+    every entry in result { 1 <= entry.line <= text.bytes.parts('\n').size }
+  }
+
   var found = List<Entry>(), bad_lines = List<BadLine>()
   for index, line in lines(text) {
     invariant bad_lines.is_empty() == every at in 0..index {

@@ -1,4 +1,6 @@
 // signs COMMAND FILE
+must only panic explicitly
+
 import cli
 import file_changes
 import io

@@ -26,6 +26,8 @@ pub fn near_matches(entries: [Entry]) -> Text {
 }
 
 fn match_lines(entries: [Entry], found: [Match]) -> Text {
+  proved require every each in found { each.first < each.second < entries.size }
+
   var text = ""
   for Match { first, second, relation } in found {
     text.add("{heading(relation)}: {label(entries[first])} and {label(entries[second])}\n")

@@ -32,6 +32,7 @@ spec fn comments(text: [u8]) -> [[u8]?] { text.parts('\n').map(line => line.cut(
 
 fn with_entries_replaced(text: Str, found: [Entry], written: [Text]) -> Text {
   require written.size == found.size
+  proved require every entry in found { 1 <= entry.line <= text.bytes.parts('\n').size }
   proved require every code in written { not code.has('#') and not code.has('\n') }
   claim comments(result) == comments(text)
 
