@@ -45,6 +45,13 @@ fn read_entries(file: cli.File) -> List<Entry> { dictionary.read(io.read_text(fi
 
 // Fails if someone has saved the file during the rewrite, so as not to lose their work.
 fn write_in_place(path: Path, use_shorthand: Bool) {
+  // It only succeeds once the file that it read has been replaced.
+  claim before file_changes.Snapshot.replace_if_unchanged(seen, target, _, _) {
+    target == path and file_changes.snapshot(path) returned seen
+  }
+
+  claim if succeeds { file_changes.Snapshot.replace_if_unchanged returned _ }
+
   seen = file_changes.snapshot(path)
   contents = seen.bytes else fail io.error(path, :missing)
   text = contents.utf8() else fail io.error(path, :not_utf8)
@@ -59,6 +66,19 @@ fn run(command: Command) -> Text {
     any io.read_text(path, _) returned text {
       path == file.path()
         and Legacy.read(text) returned crosscheck.in_old_form(dictionary.read(text))
+    }
+  }
+
+  // `swap` and `write` print nothing but the swap, or the checked rewrite, of the file's text.
+  claim if succeeds and command is :swap(file) {
+    any io.read_text(path, _) returned text {
+      path == file.path() and result == swap.dictionary_text(text)
+    }
+  }
+
+  claim if succeeds and command is :write(file, Write { in_place: false, .. }) {
+    any io.read_text(path, _) returned text {
+      path == file.path() and rewrite.dictionary_text(text, _) returned result
     }
   }
 

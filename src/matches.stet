@@ -41,6 +41,18 @@ pub fn find(entries: [Entry], feature: Feature?) -> List<Match> {
   found
 }
 
+// Rule 5, without `differing_feature`, which the search shares with its own claims.
+pub proof fn nothing_is_missed(entries: [Entry], first: Size, second: Size) {
+  require first < second < entries.size
+  claim if relation(entries[first], entries[second]) is some(related) {
+    found = Match { first, second, relation: related }
+    match related {
+      :duplicates | :homonyms => find(entries, none).has(found)
+      :contrast(feature) | :variants(feature) => find(entries, feature).has(found)
+    }
+  }
+}
+
 fn match_of(entries: [Entry], feature: Feature?, first: Size, second: Size) -> Match? {
   require first < second < entries.size
 
