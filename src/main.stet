@@ -82,6 +82,20 @@ fn run(command: Command) -> Text {
     }
   }
 
+  // `duplicates` and `pairs` search all of the file's entries.
+  claim if succeeds and command is :duplicates(file) | :pairs(file) {
+    any io.read_text(path, _) returned text {
+      found = dictionary.read(text)
+      path == file.path()
+        and result
+          == if command is :pairs(_) {
+            report.near_matches(found)
+          } else {
+            report.duplicates(found)
+          }
+    }
+  }
+
   match command {
     :expand(file) => report.expansions(read_entries(file))
     :swap(file) => swap.dictionary_text(io.read_text(file.path()))

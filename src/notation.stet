@@ -29,7 +29,16 @@ pub fn Mistake.message(self) -> Text { "expected {@expected.description}, but fo
 
 pub fn read_entry(line: Int, text: Str) -> Entry {
   claim succeeds == grammar.is_entry(text)
-  claim if succeeds { result.line == line }
+  claim if succeeds {
+    result.line == line and result.word_key == entries.word_key(result.word)
+  }
+
+  claim if succeeds {
+    fields = text.bytes.parts('|').map(field => field.trim_chars(grammar.blanks))
+    result.word == fields[0]
+      and result.region.code == fields[1]
+      and result.dominant.code == fields[2]
+  }
 
   [word, region, dominant, steps] = text.split('|').map(field => field.trim_chars(blanks))
     else fail Mistake { expected: :fields, found: text }

@@ -19,21 +19,38 @@ fn expansion(entry: Entry) -> Text {
   "{label(entry)}, {entry.dominant.name}-handed\n" + unicode.format_table(rows, [])
 }
 
-pub fn duplicates(entries: [Entry]) -> Text { match_lines(entries, matches.find(entries, none)) }
+pub fn duplicates(entries: [Entry]) -> Text {
+  claim every found in matches.find(entries, none) { result.contains(match_line(entries, found)) }
+
+  match_lines(entries, matches.find(entries, none))
+}
 
 pub fn near_matches(entries: [Entry]) -> Text {
+  claim every feature: Feature {
+    every found in matches.find(entries, feature) { result.contains(match_line(entries, found)) }
+  }
+
   Feature.all.map(feature => match_lines(entries, matches.find(entries, feature))).join("")
 }
 
 fn match_lines(entries: [Entry], found: [Match]) -> Text {
   proved require every each in found { each.first < each.second < entries.size }
+  claim every each in found { result.contains(match_line(entries, each)) }
 
   var text = ""
-  for Match { first, second, relation } in found {
-    text.add("{heading(relation)}: {label(entries[first])} and {label(entries[second])}\n")
+  for index, each in found {
+    invariant every done in found[..index] { text.contains(match_line(entries, done)) }
+
+    text.add(match_line(entries, each))
   }
 
   text
+}
+
+fn match_line(entries: [Entry], found: Match) -> Text {
+  require found.first < found.second < entries.size
+
+  "{heading(found.relation)}: {label(entries[found.first])} and {label(entries[found.second])}\n"
 }
 
 fn heading(relation: Relation) -> Text {
