@@ -16,7 +16,6 @@ pub fn lines(text: Str) -> List<Line> {
   var found = List<Line>()
   for index, line in text.split('\n').list() {
     invariant found.size == index
-    invariant every at, done in found { done.is_split_from(text.bytes.parts('\n')[at], at == 0) }
 
     found.push(split_line(line, is_first: index == 0))
   }

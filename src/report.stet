@@ -38,11 +38,7 @@ fn match_lines(entries: [Entry], found: [Match]) -> Text {
   claim every each in found { result.contains(match_line(entries, each)) }
 
   var text = ""
-  for index, each in found {
-    invariant every done in found[..index] { text.contains(match_line(entries, done)) }
-
-    text.add(match_line(entries, each))
-  }
+  for each in found { text.add(match_line(entries, each)) }
 
   text
 }

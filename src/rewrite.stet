@@ -3,7 +3,6 @@ import ./crosscheck
 import ./dictionary
 import ./entries { Entry }
 import ./legacy { Legacy }
-import ./splitting
 
 // The old writer's lines don't read back as the entries that it was given, or hold more than those.
 pub data Miswritten {}
@@ -37,15 +36,11 @@ fn with_entries_replaced(text: Str, found: [Entry], written: [Text]) -> Text {
   claim comments(result) == comments(text)
 
   spec original = text.bytes.parts('\n')
-  proof splitting.parts_lack_separator(text, '\n')
 
   var lines = dictionary.lines(text)
-  prove every at, line in lines { has_comment_of(line, original[at]) } by {
-    splitting.cut_skips_start(line.before + line.code, line.after, '#')
-  }
+  prove every at, line in lines { has_comment_of(line, original[at]) }
 
   for index, entry in found {
-    invariant lines.size == original.size
     invariant every at, line in lines { has_comment_of(line, original[at]) }
 
     lines[entry.line - 1].code = written[index]
@@ -55,10 +50,9 @@ fn with_entries_replaced(text: Str, found: [Entry], written: [Text]) -> Text {
   prove every at, line in new_lines {
     not line.bytes.has('\n') and line.bytes.cut('#').1 == original[at].cut('#').1
   } by {
-    splitting.cut_skips_start(lines[at].before + lines[at].code, lines[at].after, '#')
+    comment_is_in_rest(lines[at].before + lines[at].code, lines[at].after)
   }
 
-  proof splitting.split_undoes_join(new_lines.map(line => line.bytes), '\n')
   new_lines.join("\n")
 }
 
@@ -70,4 +64,9 @@ spec fn has_comment_of(line: dictionary.Line, original: [u8]) -> Bool {
     and not line.code.has('\n')
     and not line.after.has('\n')
     and line.after.bytes.cut('#').1 == original.cut('#').1
+}
+
+proof fn comment_is_in_rest(start: [u8], rest: [u8]) {
+  require not start.has('#')
+  claim (start + rest).cut('#').1 == rest.cut('#').1
 }

@@ -1,8 +1,8 @@
 part of swap
 
 // Wherever the notation allows one side it allows the other. So a valid text stays valid however
-// its sides are changed, and these lemmas, one for each part of the grammar, needn't know where the
-// comments are.
+// its sides are changed, and these lemmas, which follow the grammar downward, needn't know where
+// the comments are.
 
 spec fn differ_only_in_sides(a: [u8], b: [u8]) -> Bool {
   a.size == b.size and every at in 0..a.size {
@@ -21,21 +21,14 @@ proof fn stays_dictionary(a: [u8], b: [u8]) {
 
   splits_alike(a, b, '\n')
   prove every at, line in b.parts('\n') { grammar.is_line(grammar.content(line, at == 0)) } by {
-    has_content_alike(a.parts('\n')[at], line, at == 0)
     stays_line(grammar.content(a.parts('\n')[at], at == 0), grammar.content(line, at == 0))
   }
-}
-
-proof fn has_content_alike(a: [u8], b: [u8], is_first: Bool) {
-  require differ_only_in_sides(a, b)
-  claim differ_only_in_sides(grammar.content(a, is_first), grammar.content(b, is_first))
 }
 
 proof fn stays_line(a: [u8], b: [u8]) {
   require differ_only_in_sides(a, b), grammar.is_line(a)
   claim grammar.is_line(b)
 
-  cuts_alike(a, b, '#')
   trims_alike(a.cut('#').0, b.cut('#').0)
   stays_entry(grammar.entry_part(a), grammar.entry_part(b))
 }
@@ -49,12 +42,12 @@ proof fn stays_entry(a: [u8], b: [u8]) {
     x = a.parts('|')
     y = b.parts('|')
     trims_alike(x[0], y[0])
-    trims_alike(x[1], y[1])
     trims_alike(x[2], y[2])
-    trims_alike(x[3], y[3])
+
+    // A word and a region hold no side, so they don't change at all.
     stays_word(x[0].trim_chars(blanks), y[0].trim_chars(blanks))
     stays_region(x[1].trim_chars(blanks), y[1].trim_chars(blanks))
-    stays_side(x[2].trim_chars(blanks), y[2].trim_chars(blanks))
+
     stays_steps(x[3].trim_chars(blanks), y[3].trim_chars(blanks))
   }
 }
@@ -67,11 +60,6 @@ proof fn stays_word(a: [u8], b: [u8]) {
 proof fn stays_region(a: [u8], b: [u8]) {
   require differ_only_in_sides(a, b)
   claim if grammar.is_region(a) { a == b }
-}
-
-proof fn stays_side(a: [u8], b: [u8]) {
-  require differ_only_in_sides(a, b)
-  claim if grammar.is_side(a) { grammar.is_side(b) }
 }
 
 proof fn stays_steps(a: [u8], b: [u8]) {
@@ -91,7 +79,6 @@ proof fn stays_phrase(a: [u8], b: [u8]) {
   claim if grammar.is_phrase(a) { grammar.is_phrase(b) }
 
   cuts_alike(a, b, '*')
-  trims_alike(a.cut('*').0, b.cut('*').0)
   trims_alike(after(a, '*'), after(b, '*'))
   stays_form(a.cut('*').0.trim_chars(blanks), b.cut('*').0.trim_chars(blanks))
 }
@@ -100,12 +87,9 @@ proof fn stays_form(a: [u8], b: [u8]) {
   require differ_only_in_sides(a, b)
   claim if grammar.is_form(a) { grammar.is_form(b) }
 
-  stays_hand(a, b)
   if a.size > 0 { stays_hand(a[1..], b[1..]) }
-  cuts_alike(a, b, '/')
   stays_hand(a.cut('/').0, b.cut('/').0)
   stays_hand(after(a, '/'), after(b, '/'))
-  cuts_alike(a, b, '&')
   stays_hand(a.cut('&').0, b.cut('&').0)
   stays_hand(after(a, '&'), after(b, '&'))
 }
@@ -116,13 +100,10 @@ proof fn stays_hand(a: [u8], b: [u8]) {
   claim if grammar.is_held_hand(a) { grammar.is_held_hand(b) }
   claim if grammar.is_at_rest(a) { grammar.is_at_rest(b) }
 
-  trims_alike(a, b)
   splits_alike(a.trim_chars(blanks), b.trim_chars(blanks), '.')
   x = a.trim_chars(blanks).parts('.')
   y = b.trim_chars(blanks).parts('.')
-  stays_code(x[0], y[0])
   if x.size > 1 { stays_code(x[1], y[1]) }
-  if x.size > 2 { stays_code(x[2], y[2]) }
 }
 
 proof fn stays_code(a: [u8], b: [u8]) {
@@ -138,7 +119,6 @@ proof fn splits_alike(a: [u8], b: [u8], separator: u8) {
   claim a.parts(separator).size == b.parts(separator).size
   claim every at, part in a.parts(separator) { differ_only_in_sides(part, b.parts(separator)[at]) }
 
-  cuts_alike(a, b, separator)
   if a.has(separator) {
     splits_alike(after(a, separator), after(b, separator), separator)
   }
