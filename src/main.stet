@@ -59,7 +59,11 @@ fn write_in_place(path: Path, use_shorthand: Bool) {
 }
 
 fn run(command: Command) -> Text {
-  claim if command is not :write(_, Write { in_place: true, .. }) { write_in_place never called }
+  claim if command is not :write(_, Write { in_place: true, .. }) {
+    write_in_place never called and file_changes.Snapshot.replace_if_unchanged never called
+  }
+
+  claim before write_in_place(path, _) { command is :write(file, _) and path == file.path() }
 
   // `check` only succeeds if the old reader was given the whole file, and found the same entries.
   claim if succeeds and command is :check(file) {
@@ -83,16 +87,15 @@ fn run(command: Command) -> Text {
   }
 
   // `duplicates` and `pairs` search all of the file's entries.
-  claim if succeeds and command is :duplicates(file) | :pairs(file) {
+  claim if succeeds and command is :duplicates(file) {
     any io.read_text(path, _) returned text {
-      found = dictionary.read(text)
-      path == file.path()
-        and result
-          == if command is :pairs(_) {
-            report.near_matches(found)
-          } else {
-            report.duplicates(found)
-          }
+      path == file.path() and result == report.duplicates(dictionary.read(text))
+    }
+  }
+
+  claim if succeeds and command is :pairs(file) {
+    any io.read_text(path, _) returned text {
+      path == file.path() and result == report.near_matches(dictionary.read(text))
     }
   }
 
