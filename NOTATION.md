@@ -1,7 +1,8 @@
 # The notation
 A dictionary is a UTF-8 text file with one entry on each line. `#` starts a comment, which runs to
-the end of its line. Blank lines are skipped. Lines end with LF or CR LF, and the file may begin
-with a byte-order mark. Spaces and tabs may go around any symbol, but not inside a pose.
+the end of its line. Blank lines are skipped. Lines end with LF or CR LF, and a CR inside a line is
+a mistake. The file may begin with a byte-order mark. Spaces and tabs may go around any symbol, but
+not inside a pose.
 
     WORD | REGION | HAND | STEPS
     CASA | BR     | >    | = B.neutro.toque *2

@@ -31,24 +31,51 @@ tmp/main.foreign beside the program.
 
 The features are handshape, place and movement. Nothing is ever merged or removed for you.
 
-It exits with 1 for mistakes in the dictionary or a disagreement with the old code, with 2 for a
-wrong command line or a file that can't be read or saved, and with 3 if output was lost.
+It exits with 1 for mistakes in the dictionary, a disagreement with the old reader or a bad line
+from the old writer, with 2 for a wrong command line or a file that can't be read or saved, and with
+3 if output was lost.
 
 ## What's proved
-- Each form of shorthand expands to the steps that the notation defines, so two ways of writing the
-  same steps expand identically, wherever they are in an entry.
-- Swapping the dominant hand twice restores the text byte for byte.
-- Two entries are a contrasting pair only if exactly one feature differs, and entries of different
-  regions are never duplicates. Each row of the table above holds exactly.
-- The search finds every two entries that the table relates, and no others.
-- No file is changed except by saving a rewrite that passed the check below.
+- **Reading.** A dictionary is accepted just when it follows the notation, as src/grammar.stet
+  restates it. Each line that has more than a comment gives one entry, in order. Which steps the
+  reader finds in that line is only tested.
+- **Shorthand.** Once it's read, each form expands to the steps that the notation defines, so two
+  ways of writing the same steps expand identically, wherever they are in an entry.
+- **Swapping.** A swap exchanges each `<` and `>` outside the comments, and changes nothing else.
+  Every valid dictionary can be swapped, the result is valid too, and swapping that restores the
+  text byte for byte.
+- **Comparing.** Two entries are a contrasting pair only if exactly one feature differs, and entries
+  of different regions are never duplicates. Each row of the table above holds exactly. Deciding
+  whether two spellings are one word is only tested.
+- **Searching.** The search finds every two entries that the table relates, and no others, and
+  `duplicates` and `pairs` print a line for each. What those lines say, and that there are no others
+  or repeats, is only tested.
+- **Checking.** `check` succeeds only if the old reader was given the file's text and found the same
+  entries. After a disagreement or a bad rewrite, the command reports a problem and exits with 1,
+  with no output and no change to the file. Putting the entries in the old reader's form, to compare
+  them, is only tested.
+- **Writing.** `write` keeps every comment unchanged and on its line, whatever the old writer
+  returns. No file is changed except by `write --in-place`, which replaces the file that it read
+  with a rewrite that passed the checks below.
+- **Crashes.** No index or sum in this program's Stet code goes out of range, whatever the file
+  holds. That leaves out a counter's overflow, running out of memory, and crashes in libraries or in
+  the Python code.
 
 ## What's checked on every run
-`write` stops unless both readers agree on the dictionary, and then find those same entries in what
-the old writer produced. Nothing is proved about the Python code.
+`write` stops unless both readers agree on the dictionary, the old writer's lines hold no `#` or
+line feed, and both readers then find those same entries in the rewrite. That's how it never changes
+or loses an entry. Nothing is proved about the Python code, so it's only tested that `check` and
+`write` succeed on a valid dictionary.
 
 ## What's only tested
-Reading the text, deciding that two spellings are one word, and printing the results. So are that
-one swap gives the mirror image, that `write` keeps comments, and that a crash leaves either the old
-file or the new one. The two readers are compared on generated and mistyped entries, and every
-command is run on 15,000 entries.
+Besides the limits above:
+- Both readers' regions, handshapes, places and movements are the ones in NOTATION.md. That test
+  reads the page itself.
+- The two readers agree on generated and mistyped entries.
+- The command line chooses the right command and options.
+- One swap gives the mirror image.
+- `expand` prints the right steps, and each mistake gets the right message.
+- `write` keeps blank lines, line endings and the layout around an entry.
+- A crash or a failing disk leaves either the old file or the new one, and `write --in-place` gives
+  way to an editor's save, apart from the last instant that NOTES.md describes.
+- Every command works on 15,000 entries, where the matches are compared with a separate model's.
