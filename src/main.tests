@@ -175,6 +175,18 @@ test "a dictionary with mistakes gets a message for each, and no output" with sc
   })
 }
 
+test "a message shows a pasted or joined-in character that can't be seen" with scenarios {
+  text = "A | BR\u{200b} | > | B.boca.abre\n\u{feff}# a second notebook\n"
+  stderr = """
+    signs: line 1: expected BR or a state's two capital letters, but found "BR[U+200B]"
+    signs: line 2: expected WORD | REGION | HAND | STEPS, but found "[U+FEFF]"
+
+    """
+  with_dictionary(text, () => {
+    expect run_command("expand words") == CommandResult { exit_code: 1, stderr }
+  })
+}
+
 test "a file that can't be read exits with 2" with scenarios {
   with_dictionary([0xe3], () => {
     command = each("expand", "write --in-place")
