@@ -1,4 +1,5 @@
-// Writes generated entries in the notation, for other modules' tests.
+// Generates entries in the notation, and odd characters, for other modules' tests.
+import unicode
 import ./entries { Region }
 import ./shorthand { Form, Phrase }
 import ./signs { Side, hand_code }
@@ -35,3 +36,16 @@ pub fn Sample.line(self) -> Text {
 }
 
 pub fn dictionary_text(samples: [Sample]) -> Text { samples.map(sample => sample.line()).join("") }
+
+// Every character that has one of these Unicode properties.
+pub fn characters(properties: [Str]) -> List<Char> {
+  var found = List<Char>()
+  for property in properties {
+    ranges = unicode.property_ranges(property) else panic("Unicode has no {property}")
+    for range in ranges.chunks(2) {
+      for code in range[0]..=range[1] { found.push(Char(u32(code))) }
+    }
+  }
+
+  found
+}

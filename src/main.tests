@@ -4,6 +4,7 @@ import server/scenarios {
   CommandResult, check_all_or_nothing, check_concurrent, read_file, run_command, start_command,
   write_file,
 }
+import ./generated
 
 const samples: [u8] = embed "../samples/dictionary.txt"
 
@@ -184,6 +185,20 @@ test "a message shows a pasted or joined-in character that can't be seen" with s
     """
   with_dictionary(text, () => {
     expect run_command("expand words") == CommandResult { exit_code: 1, stderr }
+  })
+}
+
+test "wherever such a character spoils a line, its message names it" with scenarios {
+  line = each("?", "A|B?R|>|B.boca.abre", "A|BR|>?|B.boca.abre", "A|BR|>|B.boca.abre *?2", "<?|||")
+  unseen = generated.characters(["Default_Ignorable_Code_Point", "White_Space", "Cc"])
+    .filter(c => c is not ' ' | '\t' | '\r' | '\n')
+  with_dictionary(unseen.map(c => line.replace("?", "{c}")).join("\n"), () => {
+    messages = run_command("expand words").stderr
+    expect messages.lines().size == unseen.size
+    for at, message in messages.lines() {
+      expect message.is_ascii()
+      expect message.lower_ascii().contains("[u+{Int(unseen[at]).hex(4)}]")
+    }
   })
 }
 
