@@ -30,6 +30,7 @@
 - One word with the same sign in two regions isn't listed at all, even if one of them is BR.
 - If any line has a mistake, every command reports the first mistake of each such line, and does
   nothing else.
+- A message names each character that can't be seen by its code, as in `BR[U+200B]`.
 - Finding duplicates or pairs isn't a failure: the exit code is still 0.
 - `write` keeps comments, blank lines and line endings, but not the spacing inside an entry. It fails
   if the old writer adds a comment or a line of its own.

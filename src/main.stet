@@ -113,11 +113,14 @@ fn run(command: Command) -> Text {
   }
 }
 
-// Prints each message on standard error, with any control characters escaped.
+// Prints each message as one line on standard error.
 fn report_problems(messages: [Text]) -> u8 {
   claim result == 1 and io.report.calls.size == messages.size
 
-  for message in messages { _ = io.report(1, "signs: {system.unquoted_line(message)}") }
+  for message in messages {
+    _ = io.report(1, "signs: {system.unquoted_line(report.with_unseen_named(message))}")
+  }
+
   1
 }
 

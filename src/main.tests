@@ -177,10 +177,11 @@ test "a dictionary with mistakes gets a message for each, and no output" with sc
 }
 
 test "a message shows a pasted or joined-in character that can't be seen" with scenarios {
-  text = "A | BR\u{200b} | > | B.boca.abre\n\u{feff}# a second notebook\n"
+  text = "A | BR\u{200b} | > | B.boca.abre\n\u{feff}# a second notebook\nA|BR|>|B.boca.trás\u{a0}"
   stderr = """
     signs: line 1: expected BR or a state's two capital letters, but found "BR[U+200B]"
     signs: line 2: expected WORD | REGION | HAND | STEPS, but found "[U+FEFF]"
+    signs: line 3: expected a movement, but found "trás[U+00A0]"
 
     """
   with_dictionary(text, () => {

@@ -61,3 +61,17 @@ fn heading(relation: Relation) -> Text {
 pub fn agreement(entries: [Entry]) -> Text {
   "Both readers agree on {entries.size.with_noun("entry", "entries")}.\n"
 }
+
+// A message quotes the dictionary, where the mistake may be a character that nobody can see.
+pub fn with_unseen_named(message: Str) -> Text {
+  var shown = ""
+  for c in message.chars {
+    if unicode.is_printable(c) and not unicode.is_default_ignorable(c) {
+      shown.push_char(c)
+    } else {
+      shown.add("[U+{Int(c).hex(4).upper_ascii()}]")
+    }
+  }
+
+  shown
+}
