@@ -37,6 +37,11 @@ test "a comment can't hide entries behind a lone carriage return" {
   expect mistakes_in("# old Mac\rA | BR | > | B.boca.abre\r") == [(1, :line_end)]
 }
 
+test "nor behind a line separator, which some editors type for a new line" {
+  entry = "CASA | BR | > | = B.peito.toque"
+  expect mistakes_in("{entry} # mine\u{2028}{entry}\n") == [(1, :line_end)]
+}
+
 table Piece       | text: Str {
   mark            | "\u{feff}"
   space           | " "
