@@ -1,8 +1,9 @@
 # The notation
 A dictionary is a UTF-8 text file with one entry on each line. `#` starts a comment, which runs to
-the end of its line. Blank lines are skipped. Lines end with LF or CR LF, and a CR inside a line is
-a mistake. The file may begin with a byte-order mark. Spaces and tabs may go around any symbol, but
-not inside a pose.
+the end of its line. Blank lines are skipped. Lines end with LF or CR LF. Any other line break is a
+mistake, even in a comment: a lone CR, a vertical tab, a form feed, U+0085, U+2028 or U+2029. The
+file may begin with a byte-order mark. Spaces and tabs may go around any symbol, but not inside a
+pose.
 
     WORD | REGION | HAND | STEPS
     CASA | BR     | >    | = B.neutro.toque *2

@@ -27,6 +27,21 @@ test "the readers agree after any one slip of the keyboard" {
   }
 }
 
+test "both refuse any other line break, and allow every other odd character in a comment" {
+  breaks = generated.characters(["Zl", "Zp"]) + ['\r', '\u{b}', '\u{c}', '\u{85}']
+  for c in generated.characters(["White_Space", "Cc", "Cf"]) {
+    in_comment = "# note{c}A | BR | > | B.boca.abre"
+    if breaks.has(c) {
+      for text in [in_comment, "A{c}B | BR | > | B.boca.abre"] {
+        expect dictionary.read(text) fails _
+        expect Legacy.read(text) fails _
+      }
+    } else {
+      expect read(in_comment).size == if c == '\n' { 1 } else { 0 }
+    }
+  }
+}
+
 const two_entries = "A | BR | > | B.boca.abre\nB | BR | > | B.olho<.abre"
 
 test "a step that the old reader expands differently is shown both ways" {

@@ -14,8 +14,17 @@ pub spec fn content(line: [u8], is_first: Bool) -> [u8] {
 }
 
 pub spec fn is_line(text: [u8]) -> Bool {
-  (entry_part(text).size == 0 or is_entry(entry_part(text)))
-    and not (text.cut('#').1 is some(comment) and comment.has('\r'))
+  not has_line_break(text) and (entry_part(text).size == 0 or is_entry(entry_part(text)))
+}
+
+// Unicode's mandatory breaks, apart from the line feed that lines are split at.
+pub spec fn has_line_break(text: [u8]) -> Bool {
+  text.contains("\r")
+    or text.contains("\u{b}")
+    or text.contains("\u{c}")
+    or text.contains("\u{85}")
+    or text.contains("\u{2028}")
+    or text.contains("\u{2029}")
 }
 
 pub spec fn entry_part(line: [u8]) -> [u8] { line.cut('#').0.trim_chars(blanks) }
