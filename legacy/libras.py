@@ -11,6 +11,7 @@ PLACE = "testa|nariz|boca|queixo|barriga|(?:olho|orelha|bochecha|ombro)[<>]|(?:p
 MOVEMENT = "parado|toque|cima|baixo|frente|tras|abre|fecha|torce|(?:reto|arco|circulo)[<>]"
 POSE = re.compile(rf"({SHAPE})\.({PLACE})\.({MOVEMENT})")
 WORD = re.compile(r"[^<>\x00-\x1f\x7f-\x9f]+")
+LINE_BREAK = re.compile(r"[\r\v\f\x85\u2028\u2029]")
 OTHER_SIDE = str.maketrans("<>", "><")
 BLANKS = " \t"
 
@@ -86,8 +87,8 @@ def read(text):
         line = line.removesuffix("\r")
         code = line.partition("#")[0]
         try:
-            if "\r" in line:
-                raise NotationError("carriage return inside the line")
+            if LINE_BREAK.search(line):
+                raise NotationError("line break inside the line")
             if code.strip(BLANKS):
                 entries.append(read_entry(code, number))
         except NotationError as error:

@@ -5,9 +5,12 @@ import ./notation { Mistake }
 
 const byte_order_mark = "\u{feff}"
 
+// An editor may start a new line at any of these, so a comment would hide the entry after one.
+const line_breaks: List<Text> = ["\r", "\u{b}", "\u{c}", "\u{85}", "\u{2028}", "\u{2029}"]
+
 // A line without its line feed. The code is its entry, or is empty if it has none, and the other
 // two parts hold the layout and the comment around that.
-pub data Line { before: Str, code: Str, after: Str }
+pub data Line { before: Str, code: Str, after: Str, stray_break: Str? }
 
 pub fn lines(text: Str) -> List<Line> {
   claim result.size == text.bytes.parts('\n').size
@@ -27,10 +30,26 @@ fn split_line(line: Str, is_first: Bool) -> Line {
   claim result.is_split_from(line, is_first)
 
   body = if is_first { line.trim_prefix(byte_order_mark) } else { line }
-  (padded, _) = body.trim_suffix("\r").cut('#')
+  content = body.trim_suffix("\r")
+  (padded, _) = content.cut('#')
   code = padded.trim_chars(notation.blanks)
   start = line.size - body.size + padded.skip(0, notation.blanks)
-  Line { before: line[..start], code, after: line[start + code.size..] }
+  Line {
+    before: line[..start],
+    code,
+    after: line[start + code.size..],
+    stray_break: find_break(content),
+  }
+}
+
+fn find_break(content: Str) -> Str? {
+  claim (result is not none) == grammar.has_line_break(content)
+
+  for each in line_breaks {
+    if content.contains(each) { return each }
+  }
+
+  none
 }
 
 // The parts hold all of the line, and any comment is in the last one.
@@ -40,11 +59,8 @@ pub spec fn Line.is_split_from(self, line: [u8], is_first: Bool) -> Bool {
     and not @before.has('#')
     and not @code.has('#')
     and @code == grammar.entry_part(content)
-    and @has_lone_return() == (content.cut('#').1 is some(comment) and comment.has('\r'))
+    and (@stray_break is not none) == grammar.has_line_break(content)
 }
-
-// In a file whose lines end with CR alone, the first comment would hide all the entries after it.
-fn Line.has_lone_return(self) -> Bool { @after.trim_suffix("\r").has('\r') }
 
 pub data BadLine { line: Int, mistake: Mistake }
 pub data Unreadable { bad_lines: List<BadLine> } where bad_lines.size > 0
@@ -93,7 +109,7 @@ spec fn entry_lines(text: [u8], count: Int) -> [Int] {
 }
 
 fn read_line(number: Int, line: Line) -> Entry? {
-  if line.has_lone_return() { fail Mistake { expected: :line_end, found: "\r" } }
+  if line.stray_break is some(found) { fail Mistake { expected: :line_end, found } }
 
   if line.code.is_empty() { none } else { notation.read_entry(number, line.code) }
 }

@@ -7,7 +7,7 @@ import ./signs { Area, Handshape, Motion, Movement, Place, Pose, Side, Step }
 pub const blanks = ascii_set(" \t")
 
 pub table Expected | description: Str {
-  line_end         | "a line feed after a carriage return"
+  line_end         | "LF or CR LF to end a line"
   fields           | "WORD | REGION | HAND | STEPS"
   word             | "a word, with no <, > or control character"
   region           | "BR or a state's two capital letters"

@@ -29,8 +29,14 @@ proof fn stays_line(a: [u8], b: [u8]) {
   require differ_only_in_sides(a, b), grammar.is_line(a)
   claim grammar.is_line(b)
 
+  gains_no_line_break(a, b)
   trims_alike(a.cut('#').0, b.cut('#').0)
   stays_entry(grammar.entry_part(a), grammar.entry_part(b))
+}
+
+proof fn gains_no_line_break(a: [u8], b: [u8]) {
+  require differ_only_in_sides(a, b)
+  claim if grammar.has_line_break(b) { grammar.has_line_break(a) }
 }
 
 proof fn stays_entry(a: [u8], b: [u8]) {
