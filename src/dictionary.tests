@@ -33,6 +33,11 @@ test "every bad line is reported" {
     == [(2, :fields), (3, :word), (4, :word), (5, :region), (6, :dominant_hand), (7, :pose)]
 }
 
+test "an entry whose word only looks blank has no word either" {
+  expect mistakes_in("\u{a0} | BR | > | B.boca.abre\n\u{feff} | BR | > | B.boca.abre")
+    == [(1, :word), (2, :word)]
+}
+
 test "a comment can't hide entries behind a lone carriage return" {
   expect mistakes_in("# old Mac\rA | BR | > | B.boca.abre\r") == [(1, :line_end)]
 }
