@@ -8,7 +8,8 @@ pose.
     WORD | REGION | HAND | STEPS
     CASA | BR     | >    | = B.neutro.toque *2
 
-- **WORD** is the Portuguese gloss. It can't hold `|`, `#`, `<`, `>` or a control character.
+- **WORD** is the Portuguese gloss. It can't hold `|`, `#`, `<`, `>` or a control character, and
+  needs more than spaces and invisible characters.
 - **REGION** is `BR` for the whole country, or the two capital letters of a state or the Federal
   District: `AC AL AM AP BA CE DF ES GO MA MG MS MT PA PB PE PI PR RJ RN RO RR RS SC SE SP TO`.
 - **HAND** is the dominant hand: `>` for the right, and `<` for the left.

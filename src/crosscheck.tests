@@ -42,6 +42,15 @@ test "both refuse any other line break, and allow every other odd character in a
   }
 }
 
+test "both accept a word just when comparing it would leave something" {
+  for c in generated.characters(["White_Space", "Default_Ignorable_Code_Point", "Cf", "Mn"]) {
+    text = "\n{c} {c} | BR | > | B.boca.abre"
+    expect_same_verdict(text)
+    is_accepted = (dictionary.read(text).size == 1) catch _ { false }
+    expect (c, is_accepted) == (c, not entries.word_key("{c}").is_empty())
+  }
+}
+
 const two_entries = "A | BR | > | B.boca.abre\nB | BR | > | B.olho<.abre"
 
 test "a step that the old reader expands differently is shown both ways" {

@@ -1,5 +1,6 @@
 // Which texts NOTATION.md allows, for claims. This spells out every code and shares nothing with
 // the reader, so that a slip in one can't change the other.
+import unicode
 
 pub const blanks = ascii_set(" \t")
 
@@ -38,10 +39,16 @@ pub spec fn is_entry(text: [u8]) -> Bool {
 }
 
 pub spec fn is_word(text: [u8]) -> Bool {
-  text.size > 0
+  (any c in utf8_chars(text) { is_visible(c) })
     and not text.has('<')
     and not text.has('>')
     and every c in utf8_chars(text) { c >= 0x20 and not (0x7f <= c <= 0x9f) }
+}
+
+spec fn is_visible(c: Int) -> Bool {
+  c is not 0x9..=0xd | 0x20 | 0x85 | 0xa0 | 0x1680 | 0x2000..=0x200a | 0x2028 | 0x2029 | 0x202f
+      | 0x205f | 0x3000
+    and not unicode.is_default_ignorable_spec(c)
 }
 
 pub spec fn is_region(code: [u8]) -> Bool {
