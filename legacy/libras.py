@@ -11,6 +11,10 @@ PLACE = "testa|nariz|boca|queixo|barriga|(?:olho|orelha|bochecha|ombro)[<>]|(?:p
 MOVEMENT = "parado|toque|cima|baixo|frente|tras|abre|fecha|torce|(?:reto|arco|circulo)[<>]"
 POSE = re.compile(rf"({SHAPE})\.({PLACE})\.({MOVEMENT})")
 WORD = re.compile(r"[^<>\x00-\x1f\x7f-\x9f]+")
+VISIBLE = re.compile(  # Anything but a space or one of Unicode's default ignorable characters
+    r"[^\s\xad\u034f\u061c\u115f\u1160\u17b4\u17b5\u180b-\u180f\u200b-\u200f\u202a-\u202e\u2060-\u206f\u3164"
+    r"\ufe00-\ufe0f\ufeff\uffa0\ufff0-\ufff8\U0001bca0-\U0001bca3\U0001d173-\U0001d17a\U000e0000-\U000e0fff]"
+)
 LINE_BREAK = re.compile(r"[\r\v\f\x85\u2028\u2029]")
 OTHER_SIDE = str.maketrans("<>", "><")
 BLANKS = " \t"
@@ -67,7 +71,7 @@ def read_entry(text, line):
     if len(fields) != 4:
         raise NotationError("expected four fields")
     word, region, hand, forms = fields
-    if not WORD.fullmatch(word):
+    if not WORD.fullmatch(word) or not VISIBLE.search(word):
         raise NotationError(f"bad word {word!r}")
     if region not in REGIONS:
         raise NotationError(f"bad region {region!r}")

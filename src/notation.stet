@@ -1,4 +1,5 @@
 // Reads one entry, in the notation that NOTATION.md describes.
+import unicode
 import ./entries { Entry, Region }
 import ./grammar
 import ./shorthand { Form, Phrase, Times }
@@ -60,8 +61,9 @@ fn read_word(found: Str) -> Str {
     prove found.char_list() == found.chars.remaining()
   }
 
+  looks_blank = found.chars.all(c => c.is_space() or unicode.is_default_ignorable(c))
   has_control = found.chars.any(c => Int(c) is 0..=0x1f | 0x7f..=0x9f)
-  if found.is_empty() or found.has('<') or found.has('>') or has_control {
+  if looks_blank or found.has('<') or found.has('>') or has_control {
     fail Mistake { expected: :word, found }
   }
 
