@@ -51,6 +51,7 @@ fn write_in_place(path: Path, use_shorthand: Bool) {
   }
 
   claim if succeeds { file_changes.Snapshot.replace_if_unchanged returned _ }
+  claim before rewrite.dictionary_text(_, shorthand) { shorthand == use_shorthand }
 
   seen = file_changes.snapshot(path)
   contents = seen.bytes else fail io.error(path, :missing)
@@ -63,7 +64,13 @@ fn run(command: Command) -> Text {
     write_in_place never called and file_changes.Snapshot.replace_if_unchanged never called
   }
 
-  claim before write_in_place(path, _) { command is :write(file, _) and path == file.path() }
+  claim before write_in_place(path, use_shorthand) {
+    command is :write(file, write) and path == file.path() and use_shorthand == write.shorthand
+  }
+
+  claim if succeeds and command is :write(_, Write { in_place: true, .. }) {
+    write_in_place returned _
+  }
 
   // `check` only succeeds if the old reader was given the whole file, and found the same entries.
   claim if succeeds and command is :check(file) {
@@ -80,9 +87,9 @@ fn run(command: Command) -> Text {
     }
   }
 
-  claim if succeeds and command is :write(file, Write { in_place: false, .. }) {
+  claim if succeeds and command is :write(file, Write { in_place: false, shorthand }) {
     any io.read_text(path, _) returned text {
-      path == file.path() and rewrite.dictionary_text(text, _) returned result
+      path == file.path() and rewrite.dictionary_text(text, shorthand) returned result
     }
   }
 

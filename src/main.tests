@@ -95,6 +95,8 @@ test "write only changes the file when it's asked to" with scenarios {
     expect read_file("words") == short
     expect run_command("write words --in-place") == CommandResult {}
     expect read_file("words") == long
+    expect run_command("write words --shorthand") == CommandResult { stdout: short }
+    expect read_file("words") == long
     expect run_command("write words --in-place --shorthand") == CommandResult {}
     expect read_file("words") == short
   })
