@@ -2,6 +2,7 @@
 import ./entries { Entry }
 import ./grammar
 import ./notation { Mistake }
+import ./spelling
 
 const byte_order_mark = "\u{feff}"
 
@@ -77,7 +78,7 @@ pub fn read(text: Str) -> List<Entry> {
   }
 
   claim if succeeds {
-    every entry in result { 1 <= entry.line <= text.bytes.parts('\n').size }
+    every entry in result { is_written_in(text, entry) }
   }
 
   var found = List<Entry>(), bad_lines = List<BadLine>()
@@ -87,6 +88,8 @@ pub fn read(text: Str) -> List<Entry> {
     }
 
     invariant if bad_lines.is_empty() { found.map(entry => entry.line) == entry_lines(text, index) }
+
+    invariant every each in found { is_written_in(text, each) }
 
     entry = read_line(index + 1, line) catch mistake {
       bad_lines.push(BadLine { line: index + 1, mistake })
@@ -98,6 +101,15 @@ pub fn read(text: Str) -> List<Entry> {
 
   if not bad_lines.is_empty() { fail Unreadable { bad_lines } }
   found
+}
+
+// The entry has the word, region, hand and steps that are on its line.
+spec fn is_written_in(text: [u8], entry: Entry) -> Bool {
+  1 <= entry.line <= text.parts('\n').size
+    and spelling.spells_entry(
+      grammar.entry_part(grammar.content(text.parts('\n')[entry.line - 1], entry.line == 1)),
+      entry,
+    )
 }
 
 // The numbers of the lines that hold an entry, among the first `count`.

@@ -4,6 +4,7 @@ import ./entries { Entry, Region }
 import ./grammar
 import ./shorthand { Form, Phrase, Times }
 import ./signs { Area, Handshape, Motion, Movement, Place, Pose, Side, Step }
+import ./spelling
 
 pub const blanks = ascii_set(" \t")
 
@@ -30,16 +31,7 @@ pub fn Mistake.message(self) -> Text { "expected {@expected.description}, but fo
 
 pub fn read_entry(line: Int, text: Str) -> Entry {
   claim succeeds == grammar.is_entry(text)
-  claim if succeeds {
-    result.line == line and result.word_key == entries.word_key(result.word)
-  }
-
-  claim if succeeds {
-    fields = text.bytes.parts('|').map(field => field.trim_chars(grammar.blanks))
-    result.word == fields[0]
-      and result.region.code == fields[1]
-      and result.dominant.code == fields[2]
-  }
+  claim if succeeds { result.line == line and spelling.spells_entry(text, result) }
 
   [word, region, dominant, steps] = text.split('|').map(field => field.trim_chars(blanks))
     else fail Mistake { expected: :fields, found: text }
@@ -86,12 +78,14 @@ fn read_dominant(found: Str) -> Side {
 
 fn read_phrases(text: Str) -> List<Phrase> {
   claim succeeds == grammar.is_steps(text)
+  claim if succeeds { spelling.spells_phrases(text, result) }
 
   text.split(';').map(phrase => read_phrase(phrase))
 }
 
 fn read_phrase(text: Str) -> Phrase {
   claim succeeds == grammar.is_phrase(text)
+  claim if succeeds { spelling.spells_phrase(text, result) }
 
   (form, times) = text.cut('*')
   Phrase { form: read_form(form.trim_chars(blanks)), times: read_times(times) }
@@ -105,6 +99,7 @@ fn read_times(after_star: Str?) -> Times {
 
 fn read_form(text: Str) -> Form {
   claim succeeds == grammar.is_form(text)
+  claim if succeeds { spelling.spells_form(text, result) }
 
   if text.strip_prefix("=") is some(pose) { return :mirrored(read_pose(pose)) }
   if text.strip_prefix("~") is some(pose) { return :alternating(read_pose(pose)) }
@@ -133,6 +128,7 @@ fn read_hand(text: Str) -> Pose? {
 
 fn read_pose(text: Str) -> Pose {
   claim succeeds == grammar.is_pose(text)
+  claim if succeeds { spelling.spells_pose(text, result) }
 
   found = text.trim_chars(blanks)
   [handshape, place, movement] = found.split('.').list()
@@ -146,6 +142,7 @@ fn read_pose(text: Str) -> Pose {
 
 fn read_handshape(found: Str) -> Handshape {
   claim succeeds == grammar.is_handshape(found)
+  claim if succeeds { found == result.code }
 
   Handshape.all.first_where(handshape => handshape.code == found)
     else fail Mistake { expected: :handshape, found }
@@ -153,6 +150,7 @@ fn read_handshape(found: Str) -> Handshape {
 
 fn read_place(found: Str) -> Place {
   claim succeeds == grammar.is_place(found)
+  claim if succeeds { spelling.spells_code(found, result.area.code, result.side) }
 
   (code, side) = cut_side(found)
   area = Area.all.first_where(area => area.code == code)
@@ -163,6 +161,9 @@ fn read_place(found: Str) -> Place {
 
 fn read_movement(found: Str) -> Movement {
   claim succeeds == grammar.is_movement(found)
+  claim if succeeds {
+    spelling.spells_code(found, result.motion.code, result.toward)
+  }
 
   (code, toward) = cut_side(found)
   motion = Motion.all.first_where(motion => motion.code == code)

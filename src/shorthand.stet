@@ -33,7 +33,7 @@ pub fn expand(phrases: [Phrase]) -> List<Step> {
   phrases.flat_map(phrase => phrase.form.steps().repeat(phrase.times))
 }
 
-spec fn meaning(phrases: [Phrase]) -> [Step] {
+pub spec fn meaning(phrases: [Phrase]) -> [Step] {
   phrases.flat_map(phrase => longhand(phrase.form).repeat(phrase.times))
 }
 
