@@ -18,11 +18,7 @@ pub fn lines(text: Str) -> List<Line> {
   claim every at, line in result { line.is_split_from(text.bytes.parts('\n')[at], at == 0) }
 
   var found = List<Line>()
-  for index, line in text.split('\n').list() {
-    invariant found.size == index
-
-    found.push(split_line(line, is_first: index == 0))
-  }
+  for index, line in text.split('\n').list() { found.push(split_line(line, is_first: index == 0)) }
 
   found
 }

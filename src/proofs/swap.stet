@@ -47,7 +47,6 @@ proof fn stays_entry(a: [u8], b: [u8]) {
   if a.parts('|').size == 4 {
     x = a.parts('|')
     y = b.parts('|')
-    trims_alike(x[0], y[0])
     trims_alike(x[2], y[2])
 
     // A word and a region hold no side, so they don't change at all.
@@ -107,16 +106,6 @@ proof fn stays_hand(a: [u8], b: [u8]) {
   claim if grammar.is_at_rest(a) { grammar.is_at_rest(b) }
 
   splits_alike(a.trim_chars(blanks), b.trim_chars(blanks), '.')
-  x = a.trim_chars(blanks).parts('.')
-  y = b.trim_chars(blanks).parts('.')
-  if x.size > 1 { stays_code(x[1], y[1]) }
-}
-
-proof fn stays_code(a: [u8], b: [u8]) {
-  require differ_only_in_sides(a, b)
-  claim if grammar.is_handshape(a) { grammar.is_handshape(b) }
-  claim if grammar.is_place(a) { grammar.is_place(b) }
-  claim if grammar.is_movement(a) { grammar.is_movement(b) }
 }
 
 proof fn splits_alike(a: [u8], b: [u8], separator: u8) {
