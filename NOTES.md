@@ -3,12 +3,24 @@
 ## Open questions about the spec
 - **What is "one feature"?** We take it to be one kind of feature: handshape, place or movement,
   in however many steps and hands. Otherwise two mirrored signs could never be a contrasting pair,
-  since both hands change.
+  since both hands change. But it also pairs signs that have other handshapes in every step, which
+  a teacher may not call a near match. We could instead allow only one code to be exchanged.
 - **What is written back?** We write each entry's expansion into the dictionary, through the old
   writer. The file is only replaced when the user asks for that.
 - **Is a left-handed entry another sign?** We say no: it's compared as its mirror image. That is
   wrong for the few signs that keep their direction whichever hand makes them, such as ESQUERDA.
   The notation can't mark those, so record them right-handed, and check them after a swap.
+  It also means that `> | A.peito.toque & B.peito.toque` and `< | B.peito.toque & A.peito.toque`
+  contrast by handshape, though `expand` shows the same right and left hands for both. We could
+  instead compare the hands as recorded, and miss the duplicates of left-handed volunteers.
+- **Will many entries share one sign, such as a placeholder?** We assume not, and print a line for
+  each two. 3,000 such entries give 250 MB of homonyms, which are held in memory, and `pairs`
+  compares each two of them too. We could instead list each group once.
+- **Will files be joined?** We only allow a byte-order mark at the start of the file, or in a word or
+  a comment. So one that lands before a comment or a blank line is a mistake, which we could allow.
+  If the first file ends in a comment with no line ending, that swallows the next line unnoticed.
+- **Does the kind of hyphen or apostrophe make another word?** We say yes, so D'ÁGUA and D’ÁGUA with
+  one sign are homonyms and not duplicates. We could treat such look-alikes as one.
 
 ## Rules that must always hold
 1. However I abbreviate the same steps, they expand to the same thing.
@@ -28,7 +40,7 @@
 - Entries are compared by dominant and other hand, so the HAND field matters even if both hands
   are spelled out.
 - One word with the same sign in two regions isn't listed at all, even if one of them is BR.
-- If any line has a mistake, every command reports the first mistake of each such line, and does
+- If any line has a mistake, every command reports one mistake for each such line, and does
   nothing else.
 - A message names each character that can't be seen by its code, as in `BR[U+200B]`.
 - Finding duplicates or pairs isn't a failure: the exit code is still 0.

@@ -33,14 +33,14 @@ The features are handshape, place and movement. Nothing is ever merged or remove
 
 It exits with 1 for mistakes in the dictionary, a disagreement with the old reader or a bad line
 from the old writer, with 2 for a wrong command line or a file that can't be read or saved, and with
-3 if output was lost.
+3 if output was lost. If the Python code crashes, it exits with 101, and nothing is written.
 
 ## What's proved
 - **Reading.** A dictionary is accepted just when it follows the notation, as src/grammar.stet
-  restates it. Each line that has more than a comment gives one entry, in order. Which steps the
-  reader finds in that line is only tested.
-- **Shorthand.** Once it's read, each form expands to the steps that the notation defines, so two
-  ways of writing the same steps expand identically, wherever they are in an entry.
+  restates it. Each line that has more than a comment gives one entry, in order, with the word,
+  region, hand and steps that are written on it (src/spelling.stet).
+- **Shorthand.** Each form expands to the steps that the notation defines, so two ways of writing
+  the same steps expand identically, wherever they are in an entry.
 - **Swapping.** A swap exchanges each `<` and `>` outside the comments, and changes nothing else.
   Every valid dictionary can be swapped, the result is valid too, and swapping that restores the
   text byte for byte.
@@ -71,10 +71,12 @@ or loses an entry. Nothing is proved about the Python code, so it's only tested 
 Besides the limits above:
 - Both readers' regions, handshapes, places and movements are the ones in NOTATION.md. That test
   reads the page itself.
-- The two readers agree on generated and mistyped entries.
+- The two readers agree on generated and mistyped entries, stray line breaks and blank-looking words.
 - The command line chooses the right command and options.
 - One swap gives the mirror image.
-- `expand` prints the right steps, and each mistake gets the right message.
+- `expand` prints the right steps, and each mistake gets the right message, which names any
+  character that can't be seen.
+- The old writer spells out both hands, or abbreviates them with `--shorthand`.
 - `write` keeps blank lines, line endings and the layout around an entry.
 - A crash or a failing disk leaves either the old file or the new one, and `write --in-place` gives
   way to an editor's save, apart from the last instant that NOTES.md describes.
