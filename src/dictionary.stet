@@ -9,8 +9,8 @@ const byte_order_mark = "\u{feff}"
 // An editor may start a new line at any of these, so a comment would hide the entry after one.
 const line_breaks: List<Text> = ["\r", "\u{b}", "\u{c}", "\u{85}", "\u{2028}", "\u{2029}"]
 
-// A line without its line feed. The code is its entry, or is empty if it has none, and the other
-// two parts hold the layout and the comment around that.
+// A line without its line feed. The code is its entry, or is empty if it has none, and `before` and
+// `after` hold the layout and the comment around that. Any other line break in it is a mistake.
 pub data Line { before: Str, code: Str, after: Str, stray_break: Str? }
 
 pub fn lines(text: Str) -> List<Line> {
