@@ -3,7 +3,7 @@ A dictionary is a UTF-8 text file with one entry on each line. `#` starts a comm
 the end of its line. Blank lines are skipped. Lines end with LF or CR LF. Any other line break is a
 mistake, even in a comment: a lone CR, a vertical tab, a form feed, U+0085, U+2028 or U+2029. The
 file may begin with a byte-order mark. Spaces and tabs may go around any symbol, but not inside a
-pose.
+pose or a marked HAND.
 
     WORD | REGION | HAND | STEPS
     CASA | BR     | >    | = B.neutro.toque *2
@@ -12,7 +12,8 @@ pose.
   needs more than spaces and invisible characters.
 - **REGION** is `BR` for the whole country, or the two capital letters of a state or the Federal
   District: `AC AL AM AP BA CE DF ES GO MA MG MS MT PA PB PE PI PR RJ RN RO RR RS SC SE SP TO`.
-- **HAND** is the dominant hand: `>` for the right, and `<` for the left.
+- **HAND** is the dominant hand: `>` for the right, and `<` for the left. It may be *marked*,
+  as `>!` or `<!`, with no gap before the `!`.
 - **STEPS** is one or more of the forms below, with `;` between them.
 
 Everywhere, `<` is the signer's left and `>` is the signer's right.
@@ -47,3 +48,13 @@ Any of these may end with `*2` to `*9`, to do it that many times. So these are t
 
     ~ S.neutro>.frente
     S.neutro>.frente / S.neutro< ; S.neutro>.parado & S.neutro<.frente
+
+## Signs with a fixed direction
+Most signs become their mirror image when the other hand is dominant. Mark the HAND of one that
+keeps its direction whichever hand makes it:
+
+    ESQUERDA | BR | >! | L.neutro.reto<
+    DIREITA  | BR | <! | L.neutro.reto>
+
+The steps and their shorthand mean what they do in any entry. The mark covers the whole entry, both
+its places and its movements. A `!` in a word or a comment marks nothing.

@@ -1,7 +1,8 @@
 """The dictionary's older reader and writer. NOTATION.md describes the notation.
 
-An entry is a dict with the keys line, word, region, hand and steps. A step is a pair
-(right hand, left hand), and each hand is (handshape, place, movement), or None at rest.
+An entry is a dict with the keys line, word, region, hand and steps. Its hand is the HAND field, with
+any mark. A step is a pair (right hand, left hand), and each of those is (handshape, place, movement),
+or None at rest.
 """
 import re
 
@@ -75,11 +76,11 @@ def read_entry(text, line):
         raise NotationError(f"bad word {word!r}")
     if region not in REGIONS:
         raise NotationError(f"bad region {region!r}")
-    if hand not in ("<", ">"):
+    if hand not in ("<", ">", "<!", ">!"):
         raise NotationError(f"bad hand {hand!r}")
 
     steps = [step for form in forms.split(";") for step in read_form(form)]
-    if hand == "<":
+    if hand.startswith("<"):
         steps = [(other, dominant) for dominant, other in steps]
     return {"line": line, "word": word, "region": region, "hand": hand, "steps": steps}
 
@@ -138,7 +139,7 @@ def shorten(steps):
 def write_entry(entry, shorthand=False):
     """Returns an entry's line, with both hands spelled out in every step, or else in shorthand."""
     steps = entry["steps"]
-    if entry["hand"] == "<":
+    if entry["hand"].startswith("<"):
         steps = [(left, right) for right, left in steps]
     if shorthand:
         forms = shorten(steps)

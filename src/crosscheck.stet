@@ -26,7 +26,7 @@ pub fn in_old_form(found: [Entry]) -> List<OldEntry> {
     line: entry.line,
     word: entry.word,
     region: entry.region.code,
-    hand: entry.dominant.code,
+    hand: entry.dominant.code + if entry.is_marked { "!" } else { "" },
     steps: entry.hands().map(hands => OldStep {
       right: hands.right.map(pose => old_pose(pose)),
       left: hands.left.map(pose => old_pose(pose)),

@@ -15,12 +15,13 @@ test "the readers agree after any one slip of the keyboard" {
   original = each(
     "É|SP|<|=B.olho>.arco<*2;~1.boca.cima #a\r\n",
     "A | BR | > | -&C.peito.abre; C.peito<.tras / B.neutro",
+    "OI! | BR | <! | B.olho>.reto< # >!",
   ).char_list()
   for at in 0..original.size {
     before = original[..at].map(c => "{c}").join("")
     after = original[at + 1..].map(c => "{c}").join("")
     expect_same_verdict(before + after)
-    for typed in " \t\r\n\u{0}\u{c}\u{85}\u{a0}\u{2028}\u{feff}|#;*&/=~-.<>019٢AHQa".chars {
+    for typed in " \t\r\n\u{0}\u{c}\u{85}\u{a0}\u{2028}\u{feff}|#;*&/=~-.<>!019٢AHQa".chars {
       expect_same_verdict("{before}{typed}{after}")
       expect_same_verdict("{before}{typed}{original[at]}{after}")
     }
@@ -61,6 +62,17 @@ test "a step that the old reader expands differently is shown both ways" {
     messages: [
       "line 2: the new reader finds B | BR | > | right B.olho<.abre, left -",
       "line 2: the old reader finds B | BR | > | right B.olho<.abre, left B.boca.abre",
+    ],
+  }
+}
+
+test "so is a mark that only one reader finds" {
+  (ours, theirs) = each((">!", ">"), (">", ">!"))
+  Legacy.read.answer_next(Legacy.read("A | BR | {theirs} | B.boca.abre"))
+  expect read("A | BR | {ours} | B.boca.abre") fails Disagreement {
+    messages: [
+      "line 1: the new reader finds A | BR | {ours} | right B.boca.abre, left -",
+      "line 1: the old reader finds A | BR | {theirs} | right B.boca.abre, left -",
     ],
   }
 }

@@ -17,6 +17,18 @@ test "an entry is found among comments, blank lines and Windows line endings" {
     == ["- D.nariz.toque"]
 }
 
+test "only a ! in HAND marks an entry" {
+  found = read("A|BR|>!|B.boca.abre\nA | BR |\t<! | B.boca.abre\n!OI! | BR | < | B.boca.abre # >!")
+  expect found.map(entry => (entry.dominant, entry.is_marked))
+    == [(:right, true), (:left, true), (:left, false)]
+}
+
+test "a mark comes once, straight after the side" {
+  expect mistakes_in("A | BR | {each("> !", "<\t!", "!", "!>", ">!!", "<>!")} | B.boca.abre")
+    == [(1, :dominant_hand)]
+  expect mistakes_in("A | BR | > | B.boca.reto<!") == [(1, :movement)]
+}
+
 test "an empty dictionary has no entries" { expect read(each("", "\n", " \t# note")).is_empty() }
 
 test "every bad line is reported" {

@@ -40,6 +40,7 @@ pub data Entry {
   word_key: Text,
   region: Region,
   dominant: Side,
+  is_marked: Bool,  // The sign keeps its direction, whichever hand makes it.
   steps: List<Step>,
 }
 

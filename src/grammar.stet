@@ -34,7 +34,7 @@ pub spec fn is_entry(text: [u8]) -> Bool {
   text.parts('|') is [word, region, hand, steps]
     and is_word(word.trim_chars(blanks))
     and is_region(region.trim_chars(blanks))
-    and is_side(hand.trim_chars(blanks))
+    and is_hand(hand.trim_chars(blanks))
     and is_steps(steps.trim_chars(blanks))
 }
 
@@ -58,7 +58,7 @@ pub spec fn is_region(code: [u8]) -> Bool {
       | "SP" | "TO"
 }
 
-pub spec fn is_side(code: [u8]) -> Bool { code is "<" | ">" }
+pub spec fn is_hand(code: [u8]) -> Bool { code is "<" | ">" | "<!" | ">!" }
 
 pub spec fn is_steps(text: [u8]) -> Bool {
   every phrase in text.parts(';') { is_phrase(phrase) }

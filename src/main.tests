@@ -34,6 +34,27 @@ test "expand shows both hands in each step" with scenarios {
   })
 }
 
+test "expand says when an entry's direction is fixed" with scenarios {
+  stdout = """
+    DIREITA (BR, line 1), left-handed, fixed direction
+    step  right hand       left hand
+    1     B.peito<.parado  L.neutro.reto>
+
+    """
+  with_dictionary("DIREITA | BR | <! | L.neutro.reto> / B.peito<\n", () => {
+    expect run_command("expand words") == CommandResult { stdout }
+  })
+}
+
+test "a gap before a mark is a mistake" with scenarios {
+  text = "ESQUERDA | BR | >! | L.neutro.reto<\nDIREITA | BR | > ! | L.neutro.reto>\n"
+  stderr = "signs: line 2: expected < or > for the dominant hand, "
+    + "or <! or >! for a fixed direction, but found \"> !\"\n"
+  with_dictionary(text, () => {
+    expect run_command("expand words") == CommandResult { exit_code: 1, stderr }
+  })
+}
+
 test "swapping the samples twice restores them" with scenarios {
   with_dictionary(samples, () => {
     once = run_command("swap words").stdout
@@ -99,6 +120,24 @@ test "write only changes the file when it's asked to" with scenarios {
     expect read_file("words") == long
     expect run_command("write words --in-place --shorthand") == CommandResult {}
     expect read_file("words") == short
+  })
+}
+
+test "write keeps a mark, with or without shorthand" with scenarios {
+  text = """
+    DIREITA|BR|<!|L.neutro.reto> & - ; L.neutro.reto>  # kept
+    CASA|BR|>|B.neutro.toque & B.neutro.toque
+
+    """
+  abbreviated = "DIREITA | BR | <! | L.neutro.reto> *2  # kept\nCASA | BR | > | = B.neutro.toque\n"
+  spelled_out = """
+    DIREITA | BR | <! | L.neutro.reto> & - ; L.neutro.reto> & -  # kept
+    CASA | BR | > | B.neutro.toque & B.neutro.toque
+
+    """
+  with_dictionary(text, () => {
+    expect run_command("write words --shorthand") == CommandResult { stdout: abbreviated }
+    expect run_command("write words") == CommandResult { stdout: spelled_out }
   })
 }
 

@@ -13,7 +13,7 @@ pub table Expected | description: Str {
   fields           | "WORD | REGION | HAND | STEPS"
   word             | "a word, with no <, > or control character"
   region           | "BR or a state's two capital letters"
-  dominant_hand    | "< or > for the dominant hand"
+  dominant_hand    | "< or > for the dominant hand, or <! or >! for a fixed direction"
   pose             | "a pose, as HANDSHAPE.PLACE.MOVEMENT"
   held_hand        | "a held hand, as HANDSHAPE.PLACE"
   handshape        | "a handshape"
@@ -33,14 +33,15 @@ pub fn read_entry(line: Int, text: Str) -> Entry {
   claim succeeds == grammar.is_entry(text)
   claim if succeeds { result.line == line and spelling.spells_entry(text, result) }
 
-  [word, region, dominant, steps] = text.split('|').map(field => field.trim_chars(blanks))
+  [word, region, hand, steps] = text.split('|').map(field => field.trim_chars(blanks))
     else fail Mistake { expected: :fields, found: text }
   Entry {
     line,
     word: read_word(word),
     word_key: entries.word_key(word),
     region: read_region(region),
-    dominant: read_dominant(dominant),
+    dominant: read_dominant(hand),
+    is_marked: hand.ends_with("!"),
     steps: shorthand.expand(read_phrases(steps)),
   }
 }
@@ -70,9 +71,9 @@ fn read_region(found: Str) -> Region {
 }
 
 fn read_dominant(found: Str) -> Side {
-  claim succeeds == grammar.is_side(found)
+  claim succeeds == grammar.is_hand(found)
 
-  Side.all.first_where(side => side.code == found)
+  Side.all.first_where(side => side.code == found.trim_suffix("!"))
     else fail Mistake { expected: :dominant_hand, found }
 }
 

@@ -16,7 +16,8 @@ fn expansion(entry: Entry) -> Text {
     rows.push(["{index + 1}", signs.hand_code(hands.right), signs.hand_code(hands.left)])
   }
 
-  "{label(entry)}, {entry.dominant.name}-handed\n" + unicode.format_table(rows, [])
+  direction = if entry.is_marked { ", fixed direction" } else { "" }
+  "{label(entry)}, {entry.dominant.name}-handed{direction}\n" + unicode.format_table(rows, [])
 }
 
 pub fn duplicates(entries: [Entry]) -> Text {

@@ -32,6 +32,12 @@ test "a writer that loses, merges or changes an entry is caught" {
   expect dictionary_text("{first}\n{second}\n", use_shorthand: false) fails Miswritten {}
 }
 
+test "so is one that adds or loses a mark" {
+  (given, written) = each((">!", ">"), ("<", "<!"))
+  Legacy.write.answer_next(["A | BR | {written} | B.boca.abre"])
+  expect dictionary_text("A | BR | {given} | B.boca.abre", each(false, true)) fails Miswritten {}
+}
+
 test "a writer that would change a comment, or move it to another line, is caught" {
   entry = "A | BR | > | B.boca.abre"
   Legacy.write.answer_next([entry + each(" # and", "#", "\n")])

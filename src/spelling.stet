@@ -10,11 +10,18 @@ pub spec fn spells_entry(text: [u8], entry: Entry) -> Bool {
     and entry.word == word.trim_chars(blanks)
     and entry.word_key == entries.word_key(entry.word)
     and entry.region.code == region.trim_chars(blanks)
-    and entry.dominant.code == hand.trim_chars(blanks)
+    and spells_dominant(hand.trim_chars(blanks), entry.dominant, entry.is_marked)
     and any phrases: List<Phrase> {
       spells_phrases(steps.trim_chars(blanks), phrases)
         and entry.steps == shorthand.meaning(phrases)
     }
+}
+
+spec fn spells_dominant(text: [u8], dominant: Side, is_marked: Bool) -> Bool {
+  match dominant {
+    :left => if is_marked { text == "<!" } else { text == "<" }
+    :right => if is_marked { text == ">!" } else { text == ">" }
+  }
 }
 
 pub spec fn spells_phrases(text: [u8], phrases: [Phrase]) -> Bool {

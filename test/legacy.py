@@ -35,6 +35,10 @@ class Reader(unittest.TestCase):
             for hand in "<>":
                 self.assertEqual(steps(short, hand), steps(spelled_out, hand))
 
+    def test_a_mark_leaves_the_steps_as_they_are(self):
+        for hand in "<>":
+            self.assertEqual(steps("L.neutro.reto> / B.peito<", hand + "!"), steps("L.neutro.reto> / B.peito<", hand))
+
     def test_mistakes_are_refused(self):
         for forms in ["", "- & -", "Z.boca.abre", "B.ombro.abre", "B.boca>.abre", "B.boca.reto", "B.boca.abre *1"]:
             with self.assertRaisesRegex(libras.NotationError, "^line 1: "):
@@ -57,6 +61,12 @@ class Writer(unittest.TestCase):
         ]:
             line = f"X | BR | < | {forms}"
             self.assertEqual(libras.write_entry(libras.read(line)[0], shorthand=True), line)
+
+    def test_a_mark_is_kept(self):
+        for hand in ("<!", ">!"):
+            line = f"X | BR | {hand} | L.neutro.reto> & B.peito<.toque"
+            for shorthand in (False, True):
+                self.assertEqual(libras.write_entry(libras.read(line)[0], shorthand), line)
 
     def test_the_samples_read_back(self):
         for entry in libras.read(SAMPLES):
