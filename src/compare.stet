@@ -53,12 +53,12 @@ fn likeness(a: Entry, b: Entry) -> Likeness {
   for at in 0..a.steps.size {
     invariant every feature: Feature {
       (so_far == :same or so_far == :all_but(feature)) == every done in 0..at {
-        agree_apart_from(a.right_handed(done), b.right_handed(done), feature)
+        agree_apart_from(a.compared_step(done), b.compared_step(done), feature)
       }
     }
 
-    x = a.right_handed(at)
-    y = b.right_handed(at)
+    x = a.compared_step(at)
+    y = b.compared_step(at)
     so_far = so_far
       .with_hand(hand_likeness(x.dominant, y.dominant))
       .with_hand(hand_likeness(x.other, y.other))
@@ -86,14 +86,14 @@ table pose_likeness(same_handshape: Bool, same_place: Bool, same_movement: Bool)
 
 pub spec fn is_same_sign(a: Entry, b: Entry) -> Bool {
   a.steps.size == b.steps.size
-    and every at in 0..a.steps.size { a.right_handed(at) == b.right_handed(at) }
+    and every at in 0..a.steps.size { a.compared_step(at) == b.compared_step(at) }
 }
 
 // The signs aren't the same, but have the same steps and hands, and agree in the other two
 // features.
 pub spec fn differs_only_in(a: Entry, b: Entry, feature: Feature) -> Bool {
   not is_same_sign(a, b) and a.steps.size == b.steps.size and every at in 0..a.steps.size {
-    agree_apart_from(a.right_handed(at), b.right_handed(at), feature)
+    agree_apart_from(a.compared_step(at), b.compared_step(at), feature)
   }
 }
 

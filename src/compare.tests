@@ -40,6 +40,20 @@ test "a duplicate may have other shorthand, the other hand, or another spelling"
   expect between("AVÔ | SP | > | S.queixo.toque", "AVÓ | SP | > | S.queixo.toque") == :homonyms
 }
 
+test "a marked entry is compared as written, in its places as well as its movements" {
+  first = "UM | BR | {each(">", ">!", "<!")} | L.ombro>.reto< / B.peito<"
+  expect between(first, "UM | BR | <! | L.ombro>.reto< / B.peito<") == :duplicates
+  expect between(first, "DOIS | BR | <! | L.ombro>.reto> / B.peito<") == :contrast(:movement)
+  expect between(first, "DOIS | BR | <! | L.ombro<.reto< / B.peito>") == :contrast(:place)
+  expect between(first, "UM | BR | <! | L.ombro<.reto> / B.peito>") is none
+}
+
+test "an unmarked left-handed entry is still its mirror image beside a marked one" {
+  marked = "UM | BR | {each(">!", "<!")} | L.neutro.reto<"
+  expect between(marked, "UM | BR | < | L.neutro.reto>") == :duplicates
+  expect between(marked, "UM | BR | < | L.neutro.reto<") == :variants(:movement)
+}
+
 test "a gap makes another word, so its sign isn't a duplicate or a variant" {
   first = "POR QUE | BR | > | D.neutro.toque"
   expect between(first, "PORQUE | BR | > | D.neutro.toque") == :homonyms

@@ -55,20 +55,19 @@ fn visible(word: Str) -> Text {
   unicode.split_where(word, c => unicode.is_default_ignorable(c)).join("")
 }
 
-// A step as a right-handed signer makes it, which is how entries are compared.
-pub fn Entry.right_handed(self, at: Size) -> Step {
+// A step as a right-handed signer makes it, which is how entries are compared. A marked entry's is
+// the same for either signer.
+pub fn Entry.compared_step(self, at: Size) -> Step {
   require at < @steps.size
-  claim if @dominant == :right { result == @steps[at] }
-  claim if @dominant == :left {
+  claim if @dominant == :right or @is_marked { result == @steps[at] }
+  claim if @dominant == :left and not @is_marked {
     result.dominant == @steps[at].dominant?.mirror_image()
       and result.other == @steps[at].other?.mirror_image()
   }
 
   step = @steps[at]
-  match @dominant {
-    :right => step
-    :left => Step { dominant: step.dominant?.mirror_image(), other: step.other?.mirror_image() }
-  }
+  if @is_marked or @dominant == :right { return step }
+  Step { dominant: step.dominant?.mirror_image(), other: step.other?.mirror_image() }
 }
 
 pub data Hands { right: Pose?, left: Pose? }

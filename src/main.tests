@@ -92,6 +92,28 @@ test "the samples' near matches are listed by feature" with scenarios {
   })
 }
 
+const directions = "ESQUERDA | BR | >! | L.neutro.reto<\nDIREITA | BR | <! | L.neutro.reto>\n"
+
+test "ESQUERDA and a left-handed DIREITA are a contrasting pair once they're marked"
+    with scenarios {
+  stdout = "contrasting pair, by movement: ESQUERDA (BR, line 1) and DIREITA (BR, line 2)\n"
+  with_dictionary(directions, () => {
+    expect run_command("pairs words") == CommandResult { stdout }
+  })
+}
+
+test "a marked entry can have the same sign as an unmarked one" with scenarios {
+  unmarked = "Direita | BR | > | L.neutro.reto>\nPASSAR | BR | < | L.neutro.reto>\n"
+  stdout = """
+    duplicates: DIREITA (BR, line 2) and Direita (BR, line 3)
+    homonyms: ESQUERDA (BR, line 1) and PASSAR (BR, line 4)
+
+    """
+  with_dictionary(directions + unmarked, () => {
+    expect run_command("duplicates words") == CommandResult { stdout }
+  })
+}
+
 test "joining two files that have byte-order marks hides no duplicate" with scenarios {
   notebook = "\u{feff}CASA | BR | > | = B.peito.toque\n"
   stdout = "duplicates: CASA (BR, line 1) and \u{feff}CASA (BR, line 2)\n"

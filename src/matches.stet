@@ -68,7 +68,7 @@ fn match_of(entries: [Entry], feature: Feature?, first: Size, second: Size) -> M
 // outline.
 fn outline(entry: Entry, feature: Feature?) -> List<Step> {
   List.filled_by(entry.steps.size, at => {
-    step = entry.right_handed(at)
+    step = entry.compared_step(at)
     Step { dominant: blanked(step.dominant, feature), other: blanked(step.other, feature) }
   })
 }

@@ -7,6 +7,7 @@ data Small {
   word: Bool,
   region: Bool?,
   dominant: Side,
+  is_marked: Bool,
   handshape: Bool,
   place: Side,
   movement: Bool,
@@ -21,12 +22,13 @@ fn Small.entry(self) -> Entry {
     some(false) => "RJ"
   }
 
+  mark = if @is_marked { "!" } else { "" }
   form = if @is_mirrored { "=" } else { "" }
   handshape = if @handshape { "A" } else { "B" }
   movement = if @movement { "parado" } else { "reto<" }
   notation.read_entry(
     1,
-    "{word}|{region}|{@dominant.code}|{form}{handshape}.olho{@place.code}.{movement}",
+    "{word}|{region}|{@dominant.code}{mark}|{form}{handshape}.olho{@place.code}.{movement}",
   )
 }
 
