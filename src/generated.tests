@@ -10,6 +10,8 @@ type Written = Phrase where it.form is not :spelled_out(signs.Step { dominant: n
 pub data Sample {
   region: Region,
   dominant: Side,
+  is_marked: Bool,
+  is_exclaimed: Bool,
   first: Written,
   rest: List<Written>,
   has_comment: Bool,
@@ -30,9 +32,11 @@ fn phrase_text(phrase: Phrase) -> Text {
 }
 
 pub fn Sample.line(self) -> Text {
-  var line = "AVÓ  | {@region.code} | {@dominant.code} | {phrase_text(@first)}"
+  word = if @is_exclaimed { "AVÓ!" } else { "AVÓ" }
+  hand = @dominant.code + if @is_marked { "!" } else { "" }
+  var line = "{word}  | {@region.code} | {hand} | {phrase_text(@first)}"
   for phrase in @rest { line.add("; {phrase_text(phrase)}") }
-  line + if @has_comment { "  # see <AVÔ>\r\n" } else { "\n" }
+  line + if @has_comment { "  # see <AVÔ>!\r\n" } else { "\n" }
 }
 
 pub fn dictionary_text(samples: [Sample]) -> Text { samples.map(sample => sample.line()).join("") }

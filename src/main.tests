@@ -64,6 +64,22 @@ test "swapping the samples twice restores them" with scenarios {
   })
 }
 
+test "a swap changes only the hand of a marked entry" with scenarios {
+  text = """
+    ESQUERDA | BR | >! | L.neutro.reto<  # always <
+    CORAÇÃO|BR|<!|C.peito<.toque *2
+    OI! | BR | > | O.neutro>.circulo<  # not >!
+
+    """
+  stdout = """
+    ESQUERDA | BR | <! | L.neutro.reto<  # always <
+    CORAÇÃO|BR|>!|C.peito<.toque *2
+    OI! | BR | < | O.neutro<.circulo>  # not >!
+
+    """
+  with_dictionary(text, () => { expect run_command("swap words") == CommandResult { stdout } })
+}
+
 test "the samples' duplicates leave out the regional variants" with scenarios {
   stdout = """
     homonyms: SÁBADO (BR, line 6) and LARANJA (BR, line 7)

@@ -13,7 +13,11 @@ test "the same steps are written alike, whatever shorthand they had" (samples: L
   short = dictionary_text(text, use_shorthand: true)
   expect dictionary_text(long, use_shorthand: true) == short
   expect dictionary_text(short, use_shorthand: false) == long
-  expect short.count("# see <AVÔ>\r\n") == samples.count(sample => sample.has_comment)
+  expect short.count("# see <AVÔ>!\r\n") == samples.count(sample => sample.has_comment)
+  for written in [long, short] {
+    expect dictionary.read(written).map(entry => entry.is_marked)
+      == samples.map(sample => sample.is_marked)
+  }
 }
 
 test "a writer that loses, merges or changes an entry is caught" {
