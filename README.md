@@ -31,6 +31,12 @@ tmp/main.foreign beside the program.
 
 The features are handshape, place and movement. Nothing is ever merged or removed for you.
 
+A left-handed entry is compared as its mirror image, and `swap` mirrors an entry's steps. For a sign
+that keeps its direction whichever hand makes it, such as ESQUERDA, mark its HAND as `>!` or `<!`.
+Its steps are then compared as written, and `swap` changes only its hand. The mark covers a whole
+entry, both places and movements, so it can't fix a movement's direction while the place changes
+sides with the hand.
+
 It exits with 1 for mistakes in the dictionary, a disagreement with the old reader or a bad line
 from the old writer, with 2 for a wrong command line or a file that can't be read or saved, and with
 3 if output was lost. If the Python code crashes, it exits with 101, and nothing is written.

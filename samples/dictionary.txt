@@ -24,3 +24,7 @@ MÃE       | RJ | > | D.nariz.toque *2
 # From a second volunteer's notebook
 Casa      | BR | > | B.neutro.toque & B.neutro.toque ; = B.neutro.toque
 AJUDAR    | BR | < | B.neutro.frente & B.neutro.parado
+
+# Signs that keep their direction whichever hand makes them, so their HAND is marked with !
+ESQUERDA  | BR | >! | L.neutro.reto<
+DIREITA   | BR | <! | L.neutro.reto>

@@ -101,6 +101,7 @@ test "the samples' near matches are listed by feature" with scenarios {
     contrasting pair, by movement: DESCULPA (BR, line 14) and TRISTE (SP, line 15)
     variants of one word, by movement: VERDE (SP, line 18) and VERDE (RJ, line 19)
     variants of one word, by movement: VERDE (RJ, line 19) and VERDE (PR, line 20)
+    contrasting pair, by movement: ESQUERDA (BR, line 29) and DIREITA (BR, line 30)
 
     """
   with_dictionary(samples, () => {
@@ -141,7 +142,7 @@ test "joining two files that have byte-order marks hides no duplicate" with scen
 test "the old reader agrees about the samples" with scenarios {
   with_dictionary(samples, () => {
     expect run_command("check words")
-      == CommandResult { stdout: "Both readers agree on 19 entries.\n" }
+      == CommandResult { stdout: "Both readers agree on 21 entries.\n" }
   })
 }
 

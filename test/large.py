@@ -38,7 +38,8 @@ def random_line():
 
     steps = " ; ".join(phrase() for _ in range(rng.choice([1, 1, 2, 3])))
     word = f"PALAVRA {rng.randrange(200)}"  # There are few words, so that variants turn up.
-    return f"{word} | {rng.choice(['BR', 'BR', 'SP', 'RJ'])} | {rng.choice('<>>>')} | {steps}\n"
+    hand = rng.choice("<>>>") + rng.choice(["", "", "", "!"])
+    return f"{word} | {rng.choice(['BR', 'BR', 'SP', 'RJ'])} | {hand} | {steps}\n"
 
 
 def run(*arguments):
@@ -48,9 +49,12 @@ def run(*arguments):
     return output.decode()
 
 
-def right_handed_poses(entry):
-    if entry["hand"] == ">":
+def compared_poses(entry):
+    """The dominant hand comes first, and only an unmarked left-handed entry is mirrored."""
+    if entry["hand"] in (">", ">!"):
         return [hand for step in entry["steps"] for hand in step]
+    if entry["hand"] == "<!":
+        return [hand for step in entry["steps"] for hand in reversed(step)]
     return [hand and libras.mirror(hand) for step in entry["steps"] for hand in reversed(step)]
 
 
@@ -58,7 +62,7 @@ def expected_matches(entries):
     """Two signs that match agree in at least two features, so only those are compared."""
     groups = collections.defaultdict(list)
     for entry in entries:
-        poses = right_handed_poses(entry)
+        poses = compared_poses(entry)
         entry["features"] = [tuple(pose and pose[at] for pose in poses) for at in range(3)]
         for shared in itertools.combinations(enumerate(entry["features"]), 2):
             groups[shared].append(entry)
@@ -96,6 +100,9 @@ assert {line.split()[0] for line in matches.splitlines()} == {"duplicates:", "ho
 
 save("swapped.txt", run("swap", "large.txt"))
 assert run("swap", "swapped.txt") == text
+for before, after in zip(text.splitlines(), pathlib.Path("swapped.txt").read_text().splitlines(), strict=True):
+    start, mark, steps = before.partition("!")  # No word here has one.
+    assert after == start.translate(str.maketrans("<>", "><")) + mark + steps
 assert run("duplicates", "swapped.txt") + run("pairs", "swapped.txt") == matches
 
 expansions = run("expand", "large.txt")

@@ -45,7 +45,7 @@ class Reader(unittest.TestCase):
                 steps(forms)
 
     def test_the_samples_are_read(self):
-        self.assertEqual(len(libras.read(SAMPLES)), 19)
+        self.assertEqual(len(libras.read(SAMPLES)), 21)
 
 
 class Writer(unittest.TestCase):

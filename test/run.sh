@@ -24,7 +24,7 @@ expect_exit 0 "$PROGRAM" expand dictionary.txt
 expect_text out 'REUNIÃO (BR, line 12), left-handed'
 
 expect_exit 0 "$PROGRAM" check dictionary.txt
-expect_text out 'Both readers agree on 19 entries.'
+expect_text out 'Both readers agree on 21 entries.'
 
 # Writing back changes the text, and none of the expansions.
 "$PROGRAM" expand dictionary.txt > before
