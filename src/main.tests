@@ -139,6 +139,43 @@ test "joining two files that have byte-order marks hides no duplicate" with scen
   })
 }
 
+test "a phone's apostrophe or hyphen hides no duplicate" with scenarios {
+  text = """
+    CAIXA-D'ÁGUA | BR | > | C.neutro.baixo
+    Caixa\u{2013}d’água | BR | > | C.neutro.baixo
+    GUARDA-CHUVA | SP | > | S.testa.cima
+    GUARDA CHUVA | SP | > | S.testa.cima
+    GUARDA\u{2011}CHUVA | RJ | > | S.testa.cima
+
+    """
+  stdout = """
+    duplicates: CAIXA-D'ÁGUA (BR, line 1) and Caixa\u{2013}d’água (BR, line 2)
+    homonyms: GUARDA-CHUVA (SP, line 3) and GUARDA CHUVA (SP, line 4)
+
+    """
+  with_dictionary(text, () => {
+    expect run_command("duplicates words") == CommandResult { stdout }
+    expect run_command("write words --shorthand") == CommandResult { stdout: text }
+  })
+}
+
+test "nor does it make a word contrast with itself" with scenarios {
+  text = """
+    COPO-D'ÁGUA | SP | > | C.boca.cima
+    COPO-D´ÁGUA | BR | > | C.boca.tras
+    COPO-DÁGUA | RJ | > | C.boca.cima
+
+    """
+  stdout = """
+    variants of one word, by movement: COPO-D'ÁGUA (SP, line 1) and COPO-D´ÁGUA (BR, line 2)
+    contrasting pair, by movement: COPO-D´ÁGUA (BR, line 2) and COPO-DÁGUA (RJ, line 3)
+
+    """
+  with_dictionary(text, () => {
+    expect run_command("pairs words") == CommandResult { stdout }
+  })
+}
+
 test "the old reader agrees about the samples" with scenarios {
   with_dictionary(samples, () => {
     expect run_command("check words")
