@@ -1,8 +1,7 @@
 # Notes
 
 ## Open questions about the spec
-- **Does the kind of hyphen or apostrophe make another word?** We say yes, so D'ÁGUA and D’ÁGUA with
-  one sign are homonyms and not duplicates. We could treat such look-alikes as one.
+None.
 
 ## Rules that must always hold
 1. However I abbreviate the same steps, they expand to the same thing.
@@ -19,6 +18,9 @@
 ## Other rules
 - Words are the same whatever their case, and however wide the gaps in them are. Accents count, and
   so does having a gap: AVÔ isn't AVÓ, and POR QUE isn't PORQUE.
+- When words are compared, U+0027, U+0060, U+00B4, U+02BC, U+2018 and U+2019 are one apostrophe, and
+  U+002D, U+2010, U+2011, U+2013, U+2014 and U+2212 are one hyphen. Having one counts: GUARDA-CHUVA
+  is neither GUARDA CHUVA nor GUARDACHUVA. Words are printed and written as they were typed.
 - Characters that can't be seen, such as a soft hyphen or a byte-order mark, don't make another
   word. They stay in the file.
 - One feature is one kind of feature: handshape, place or movement, in however many steps and hands.

@@ -1,3 +1,5 @@
+import ./generated
+
 test "case, the kind of space and the way that an accent is typed don't make another word" {
   spelling =
     each("por quê", "Por  Quê", "POR\u{a0}QUÊ", "\u{a0}POR \u{2003}QUÊ\u{a0}", "POR QUE\u{302}")
@@ -18,6 +20,18 @@ test "a gap, an accent, a hyphen, a number or another order does" {
   expect Set.of(words.map(word => word_key(word))).size == words.size
 }
 
+// The signs that can stand in for this one inside a word.
+fn same_as(sign: Char) -> List<Char> {
+  key = word_key("D{sign}A")
+  generated.characters(["P", "S", "Lm", "Z", "Cf"]).filter(c => word_key("D{c}A") == key).sorted()
+}
+
+test "just the listed apostrophes are one, and so are the listed hyphens" {
+  // Unicode defines U+1FEF and U+1FFD as other codes for U+0060 and U+00B4.
+  expect same_as('\'').map(c => Int(c)) == [0x27, 0x60, 0xb4, 0x2bc, 0x1fef, 0x1ffd, 0x2018, 0x2019]
+  expect same_as('-').map(c => Int(c)) == [0x2d, 0x2010, 0x2011, 0x2013, 0x2014, 0x2212]
+}
+
 // A piece of a word, and the letter that a reader sees in it.
 table Piece      | typed: Str | seen: Str {
   small          | "a"        | "A"
@@ -25,6 +39,10 @@ table Piece      | typed: Str | seen: Str {
   accented       | "ã"        | "Ã"
   accent_apart   | "A\u{303}" | "Ã"
   hyphen         | "-"        | "-"
+  dash           | "\u{2013}" | "-"
+  apostrophe     | "'"        | "'"
+  backtick       | "`"        | "'"
+  curly          | "\u{2019}" | "'"
   space          | " "        | " "
   soft_hyphen    | "\u{ad}"   | ""
   no_break_space | "\u{a0}"   | " "
