@@ -46,7 +46,23 @@ pub data Entry {
 
 // Words are the same whatever their case, and however wide the gaps in them are. Accents count, and
 // so does having a gap: AVÔ isn't AVÓ, and POR QUE isn't PORQUE.
-pub fn word_key(word: Str) -> Text { unicode.name_key(unicode.words(visible(word)).join(" ")) }
+pub fn word_key(word: Str) -> Text {
+  var key = ""
+  for c in unicode.name_key(unicode.words(visible(word)).join(" ")).chars {
+    key.push_char(plain_form(c))
+  }
+
+  key
+}
+
+// Phones and word processors each have their own apostrophe and hyphen.
+fn plain_form(c: Char) -> Char {
+  match c {
+    '`' | '\u{b4}' | '\u{2bc}' | '\u{2018}' | '\u{2019}' => '\''
+    '\u{2010}' | '\u{2011}' | '\u{2013}' | '\u{2014}' | '\u{2212}' => '-'
+    else => c
+  }
+}
 
 // Leaves out what nobody can see, such as a soft hyphen in pasted text, or the byte-order mark that
 // stays in the middle when two files are joined.
