@@ -1,8 +1,8 @@
 // These tests run the real main on a simulated machine.
 import sim
 import server/scenarios {
-  CommandResult, check_all_or_nothing, check_concurrent, read_file, run_command, start_command,
-  write_file,
+  CommandResult, check_all_or_nothing, check_concurrent, read_file, read_file_bytes, run_command,
+  start_command, write_file,
 }
 import ./generated
 
@@ -326,6 +326,26 @@ test "a file that can't be read exits with 2" with scenarios {
     expect run_command("{command} x")
       == CommandResult { exit_code: 2, stderr: "signs: \"x\": no such file or folder\n" }
     expect run_command("{command} words").exit_code == 2
+  })
+}
+
+const every_command: List<Text> = [
+  "expand", "swap", "duplicates", "pairs", "check", "write", "write --shorthand",
+  "write --in-place",
+]
+
+test "so does one with Latin-1 pasted in, and each such line is named" with scenarios {
+  contents = concat([
+    "A | XX | > | B.boca.abre\nM",
+    [0xc3],
+    "E | RJ | > | D.nariz.toque\n# s",
+    [0xe1],
+    "bado\n",
+  ])
+  stderr = "signs: line 2: it isn't UTF-8 text\nsigns: line 3: it isn't UTF-8 text\n"
+  with_dictionary(contents, () => {
+    expect run_command("{each(every_command)} words") == CommandResult { exit_code: 2, stderr }
+    expect read_file_bytes("words") == contents
   })
 }
 
