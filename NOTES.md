@@ -40,6 +40,8 @@ None.
   lands before a comment or a blank line when files are joined is a mistake.
 - If any line has a mistake, every command reports one mistake for each such line, and does
   nothing else.
+- If a file isn't UTF-8, every command names each line that isn't, comments included, counting by
+  line feeds. It exits with 2, reports no other mistakes and does nothing else.
 - A message names each character that can't be seen by its code, as in `BR[U+200B]`.
 - Finding duplicates or pairs isn't a failure: the exit code is still 0.
 - `write` prints the dictionary with its expansions, and replaces the file only with `--in-place`.

@@ -349,7 +349,49 @@ test "so does one with Latin-1 pasted in, and each such line is named" with scen
   })
 }
 
-test "so does a wrong command line" with scenarios {
+// No piece begins with a continuation byte, so none can complete the one before it.
+table Piece       | bytes: [u8]                    | is_text: Bool {
+  line_feed       | "\n"                           | true
+  windows_ending  | "\r\n"                         | true
+  other_breaks    | "\r\u{85}\u{2028}"             | true
+  comment         | "#"                            | true
+  entry           | "MÃE | BR | > | D.nariz.toque" | true
+  byte_order_mark | "\u{feff}"                     | true
+  replacement     | "\u{fffd}"                     | true
+  latin_1         | [0xc3]                         | false
+  cut_short       | [0xe2, 0x80]                   | false
+  stray_end       | ['A', 0x80]                    | false
+  overlong        | [0xc0, 0x8a]                   | false
+  surrogate       | [0xed, 0xa0, 0x80]             | false
+  past_unicode    | [0xf4, 0x90, 0x80, 0x80]       | false
+  utf_16_mark     | [0xff, 0xfe]                   | false
+}
+
+test "every command names just the lines that aren't UTF-8, once each and in order" (
+  pieces: List<Piece>,
+) with scenarios {
+  var contents = List<u8>(), line = 1, bad_lines = List<Int>()
+  for piece in pieces {
+    contents.extend(piece.bytes)
+    if not piece.is_text { bad_lines.push_unique(line) }
+    if piece is :line_feed | :windows_ending { line += 1 }
+  }
+
+  stderr = bad_lines.map(bad => "signs: line {bad}: it isn't UTF-8 text\n").join("")
+  with_dictionary(contents, () => {
+    for command in every_command {
+      outcome = run_command("{command} words")
+      if bad_lines.is_empty() {
+        expect outcome.exit_code != 2 and not outcome.stderr.contains("UTF-8")
+      } else {
+        expect outcome == CommandResult { exit_code: 2, stderr }
+        expect read_file_bytes("words") == contents
+      }
+    }
+  })
+}
+
+test "a wrong command line exits with 2" with scenarios {
   with_dictionary(short, () => {
     refused = run_command(each("", "write", "merge words", "swap words --in-place"))
     expect (refused.exit_code, refused.stdout) == (2, "")
