@@ -7,6 +7,7 @@ import io
 import system
 import ./crosscheck
 import ./dictionary
+import ./encoding
 import ./entries { Entry }
 import ./legacy { Legacy }
 import ./report
@@ -41,7 +42,15 @@ data Write {
 Options is cli.Cli { command as "COMMAND" }
 Write is cli.Cli
 
-fn read_entries(file: cli.File) -> List<Entry> { dictionary.read(io.read_text(file.path())) }
+fn read_text(path: Path) -> Text {
+  claim if succeeds {
+    any io.read(source, _) returned contents { source == path and result.bytes == contents }
+  }
+
+  encoding.decode(io.read(path))
+}
+
+fn read_entries(file: cli.File) -> List<Entry> { dictionary.read(read_text(file.path())) }
 
 // Fails if someone has saved the file during the rewrite, so as not to lose their work.
 fn write_in_place(path: Path, use_shorthand: Bool) {
@@ -55,7 +64,7 @@ fn write_in_place(path: Path, use_shorthand: Bool) {
 
   seen = file_changes.snapshot(path)
   contents = seen.bytes else fail io.error(path, :missing)
-  text = contents.utf8() else fail io.error(path, :not_utf8)
+  text = encoding.decode(contents)
   seen.replace_if_unchanged(path, rewrite.dictionary_text(text, use_shorthand))
 }
 
@@ -74,7 +83,7 @@ fn run(command: Command) -> Text {
 
   // `check` only succeeds if the old reader was given the whole file, and found the same entries.
   claim if succeeds and command is :check(file) {
-    any io.read_text(path, _) returned text {
+    any read_text(path) returned text {
       path == file.path()
         and Legacy.read(text) returned crosscheck.in_old_form(dictionary.read(text))
     }
@@ -82,53 +91,53 @@ fn run(command: Command) -> Text {
 
   // `swap` and `write` print nothing but the swap, or the checked rewrite, of the file's text.
   claim if succeeds and command is :swap(file) {
-    any io.read_text(path, _) returned text {
+    any read_text(path) returned text {
       path == file.path() and result == swap.dictionary_text(text)
     }
   }
 
   claim if succeeds and command is :write(file, Write { in_place: false, shorthand }) {
-    any io.read_text(path, _) returned text {
+    any read_text(path) returned text {
       path == file.path() and rewrite.dictionary_text(text, shorthand) returned result
     }
   }
 
   // `duplicates` and `pairs` search all of the file's entries.
   claim if succeeds and command is :duplicates(file) {
-    any io.read_text(path, _) returned text {
+    any read_text(path) returned text {
       path == file.path() and result == report.duplicates(dictionary.read(text))
     }
   }
 
   claim if succeeds and command is :pairs(file) {
-    any io.read_text(path, _) returned text {
+    any read_text(path) returned text {
       path == file.path() and result == report.near_matches(dictionary.read(text))
     }
   }
 
   match command {
     :expand(file) => report.expansions(read_entries(file))
-    :swap(file) => swap.dictionary_text(io.read_text(file.path()))
+    :swap(file) => swap.dictionary_text(read_text(file.path()))
     :duplicates(file) => report.duplicates(read_entries(file))
     :pairs(file) => report.near_matches(read_entries(file))
-    :check(file) => report.agreement(crosscheck.read(io.read_text(file.path())))
+    :check(file) => report.agreement(crosscheck.read(read_text(file.path())))
     :write(file, write) if write.in_place => {
       write_in_place(file.path(), write.shorthand)
       ""
     }
-    :write(file, write) => rewrite.dictionary_text(io.read_text(file.path()), write.shorthand)
+    :write(file, write) => rewrite.dictionary_text(read_text(file.path()), write.shorthand)
   }
 }
 
 // Prints each message as one line on standard error.
-fn report_problems(messages: [Text]) -> u8 {
-  claim result == 1 and io.report.calls.size == messages.size
+fn report_problems(exit_code: u8, messages: [Text]) -> u8 {
+  claim result == exit_code and io.report.calls.size == messages.size
 
   for message in messages {
-    _ = io.report(1, "signs: {system.unquoted_line(report.with_unseen_named(message))}")
+    _ = io.report(exit_code, "signs: {system.unquoted_line(report.with_unseen_named(message))}")
   }
 
-  1
+  exit_code
 }
 
 fn main() -> u8 {
@@ -146,13 +155,21 @@ fn main() -> u8 {
       and file_changes.Snapshot.replace_if_unchanged never called
   }
 
+  // Nor does anything carry on with a file that isn't UTF-8.
+  claim if encoding.decode failed _ {
+    result == 2
+      and io.with_stdout never called
+      and file_changes.Snapshot.replace_if_unchanged never called
+  }
+
   options = cli.read<Options>("signs") catch e { return cli.report(e) }
   output = run(options.command) catch failure {
     return match failure {
-      dictionary.Unreadable(e) => report_problems(e.bad_lines.map(bad => bad.message()))
-      crosscheck.Disagreement(e) => report_problems(e.messages)
+      dictionary.Unreadable(e) => report_problems(1, e.bad_lines.map(bad => bad.message()))
+      crosscheck.Disagreement(e) => report_problems(1, e.messages)
       rewrite.Miswritten(_) =>
         io.report(1, "signs: the old writer changed an entry, so nothing was written")
+      encoding.NotUtf8(e) => report_problems(2, e.messages())
       io.Error(e) => io.report(2, "signs: {e}")
     }
   }

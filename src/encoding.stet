@@ -1,0 +1,50 @@
+// Takes a file's bytes as text, or says which of its lines aren't UTF-8.
+
+pub data NotUtf8 { lines: List<Int> } where lines.size > 0
+
+pub fn NotUtf8.messages(self) -> List<Text> {
+  @lines.map(line => "line {line}: it isn't UTF-8 text")
+}
+
+pub fn decode(contents: [u8]) -> Str {
+  claim succeeds == is_utf8(contents)
+  claim if succeeds { result.bytes == contents }
+  claim if fails NotUtf8 { lines } { are_bad_lines(contents, lines) }
+
+  if contents.utf8() is some(text) { return text }
+  proof is_text_if_each_line_is(contents)
+  fail NotUtf8 { lines: bad_lines(contents) }
+}
+
+fn bad_lines(contents: [u8]) -> List<Int> {
+  claim are_bad_lines(contents, result)
+
+  var found = List<Int>()
+  for index, line in contents.split('\n').list() {
+    if line.utf8() is none { found.push(index + 1) }
+  }
+
+  found
+}
+
+// Just the lines that aren't UTF-8, once each and in order.
+spec fn are_bad_lines(contents: [u8], numbers: [Int]) -> Bool {
+  lines = contents.parts('\n')
+  numbers
+    == range_list(1, lines.size + 1).filter(number => not is_utf8(lines.get(number - 1) else []))
+}
+
+// So a file that's refused always has a line to name.
+proof fn is_text_if_each_line_is(contents: [u8]) {
+  decreases contents.size
+  claim is_utf8(contents) or any line in contents.parts('\n') { not is_utf8(line) }
+
+  if contents.cut('\n') is (first, some(rest)) {
+    is_text_if_each_line_is(rest)
+    parts_join(first, '\n', rest)
+    if is_utf8(first) and is_utf8(rest) {
+      utf8_join(first, "\n")
+      utf8_join(first + "\n".bytes, rest)
+    }
+  }
+}
