@@ -3,7 +3,7 @@
 // Outside comments, the notation uses < and > for sides and for nothing else. So this works on the
 // text and not on the entries, which keeps the volunteers' shorthand, layout and comments.
 // A word can't hold a side, so a ! that follows one is HAND's mark, and the steps come after that.
-part proofs/swap
+part proofs/swap, proofs/fields
 
 import ./dictionary
 import ./grammar { blanks }
@@ -69,4 +69,34 @@ spec fn is_kept(text: [u8], at: Int) -> Bool {
 // Only sides change, and they stay sides, so the second swap sees the same comments and marks.
 pub proof fn swapping_twice_restores_the_text(text: [u8]) {
   claim dominant_hand(dominant_hand(text)) == text
+}
+
+// So a swap never changes the steps that are written in a marked entry, and mirrors all others.
+pub proof fn each_entry_is_swapped(text: [u8], at: Size) {
+  require grammar.is_dictionary(text), at < text.parts('\n').size
+  claim if entry_on(text, at).size > 0 {
+    are_fields_swapped(entry_on(text, at), entry_on(dominant_hand(text), at))
+  }
+
+  swaps_entry_on(text, dominant_hand(text), at)
+}
+
+spec fn entry_on(text: [u8], at: Int) -> [u8] {
+  grammar.entry_part(grammar.content(text.parts('\n').get(at) else [], is_first: at == 0))
+}
+
+// The word and region stay, and the hand changes. The steps stay if it's marked, or are mirrored.
+spec fn are_fields_swapped(a: [u8], b: [u8]) -> Bool {
+  a.parts('|') is [word, region, hand, steps]
+    and b.parts('|') is [new_word, new_region, new_hand, new_steps]
+    and new_word == word
+    and new_region == region
+    and is_mirror(hand, new_hand)
+    and if hand.has('!') { new_steps == steps } else { is_mirror(steps, new_steps) }
+}
+
+spec fn is_mirror(a: [u8], b: [u8]) -> Bool {
+  a.size == b.size and every at in 0..a.size {
+    b[at] == if a[at] == '<' { '>' } else if a[at] == '>' { '<' } else { a[at] }
+  }
 }

@@ -1,0 +1,183 @@
+part of swap
+
+// A swap knows only bytes. These lemmas follow the text down to an entry's fields, to show that
+// what it takes for a mark is just a mark in HAND.
+
+spec fn is_swap(a: [u8], b: [u8]) -> Bool {
+  a.size == b.size and every at in 0..a.size { b[at] == swapped_byte(a, at) }
+}
+
+proof fn swaps_slice(a: [u8], b: [u8], start: Int, end: Int) {
+  require is_swap(a, b), 0 <= start <= end <= a.size
+  require not is_kept(a, start), start == 0 or a[start - 1] is not '<' | '>'
+  claim is_swap(a[start..end], b[start..end])
+
+  prove every at in 0..end - start { is_kept(a[start..end], at) == is_kept(a, start + at) } by {
+    kept_in_slice(a, start, end, at)
+  }
+}
+
+proof fn kept_in_slice(a: [u8], start: Int, end: Int, at: Int) {
+  require 0 <= start <= end <= a.size, 0 <= at <= end - start
+  require not is_kept(a, start), start == 0 or a[start - 1] is not '<' | '>'
+  decreases at
+  claim is_kept(a[start..end], at) == is_kept(a, start + at)
+
+  if at > 0 { kept_in_slice(a, start, end, at - 1) }
+}
+
+spec fn has_mark_at(a: [u8], at: Int) -> Bool {
+  1 <= at < a.size and a[at] == '!' and a[at - 1] is '<' | '>'
+}
+
+proof fn kept_in_line(a: [u8], at: Int) {
+  require not a.has('\n'), 0 <= at <= a.size
+  decreases at
+  claim is_kept(a, at) == any before in 0..at { a[before] == '#' or has_mark_at(a, before) }
+
+  if at > 0 { kept_in_line(a, at - 1) }
+}
+
+proof fn swaps_entry_on(a: [u8], b: [u8], at: Size) {
+  require is_swap(a, b), grammar.is_dictionary(a), at < a.parts('\n').size
+  claim entry_on(a, at).size == entry_on(b, at).size
+  claim if entry_on(a, at).size > 0 { are_fields_swapped(entry_on(a, at), entry_on(b, at)) }
+
+  swaps_lines(a, b)
+  x = a.parts('\n')[at]
+  y = b.parts('\n')[at]
+  swaps_content(x, y, at == 0)
+  swaps_entry_part(grammar.content(x, at == 0), grammar.content(y, at == 0))
+  if entry_on(a, at).size > 0 { swaps_fields(entry_on(a, at), entry_on(b, at)) }
+}
+
+proof fn swaps_lines(a: [u8], b: [u8]) {
+  require is_swap(a, b)
+  decreases a.size
+  claim a.parts('\n').size == b.parts('\n').size
+  claim every at, line in a.parts('\n') { is_swap(line, b.parts('\n')[at]) }
+
+  cuts_alike(a, b, '\n')
+  end = a.find_or_end('\n')
+  swaps_slice(a, b, 0, end)
+  if end < a.size {
+    swaps_slice(a, b, end + 1, a.size)
+    swaps_lines(after(a, '\n'), after(b, '\n'))
+  }
+}
+
+proof fn swaps_content(a: [u8], b: [u8], is_first: Bool) {
+  require is_swap(a, b), not a.has('\n')
+  claim is_swap(grammar.content(a, is_first), grammar.content(b, is_first))
+
+  start = if is_first and a.starts_with("\u{feff}") { 3 } else { 0 }
+  kept_in_line(a, start)
+  swaps_slice(a, b, start, start + grammar.content(a, is_first).size)
+}
+
+proof fn swaps_trimmed(a: [u8], b: [u8]) {
+  require is_swap(a, b), not a.has('\n')
+  claim is_swap(a.trim_chars(blanks), b.trim_chars(blanks))
+
+  trims_alike(a, b)
+  start = a.skip(0, blanks)
+  kept_in_line(a, start)
+  swaps_slice(a, b, start, start + a.trim_chars(blanks).size)
+}
+
+proof fn swaps_entry_part(a: [u8], b: [u8]) {
+  require is_swap(a, b), not a.has('\n')
+  claim is_swap(grammar.entry_part(a), grammar.entry_part(b))
+
+  cuts_alike(a, b, '#')
+  swaps_slice(a, b, 0, a.find_or_end('#'))
+  swaps_trimmed(a.cut('#').0, b.cut('#').0)
+}
+
+proof fn swaps_fields(a: [u8], b: [u8]) {
+  require is_swap(a, b), not a.has('\n'), not a.has('#'), grammar.is_entry(a)
+  claim are_fields_swapped(a, b)
+
+  splits_alike(a, b, '|')
+  has_four_fields(a)
+  has_four_fields(b)
+  swaps_field(a, b)
+  region = after(a, '|')
+  new_region = after(b, '|')
+  swaps_field(region, new_region)
+  hand = after(region, '|')
+  new_hand = after(new_region, '|')
+  steps_have_no_mark(after(hand, '|').trim_chars(blanks))
+  swaps_hand_and_steps(hand, new_hand)
+}
+
+proof fn has_four_fields(a: [u8]) {
+  require a.parts('|').size == 4
+  claim a.parts('|')[0] == a.cut('|').0 and a.parts('|')[1] == after(a, '|').cut('|').0
+  claim a.parts('|')[2] == after(after(a, '|'), '|').cut('|').0
+  claim a.parts('|')[3] == after(after(after(a, '|'), '|'), '|')
+}
+
+// The first field has no side, so it stays, and what follows is swapped as if it stood alone.
+proof fn swaps_field(a: [u8], b: [u8]) {
+  require is_swap(a, b), not a.has('\n'), not a.has('#'), a.has('|')
+  require not a.cut('|').0.has('<'), not a.cut('|').0.has('>')
+  claim b.has('|') and b.cut('|').0 == a.cut('|').0 and is_swap(after(a, '|'), after(b, '|'))
+
+  cuts_alike(a, b, '|')
+  start = a.find_or_end('|') + 1
+  kept_in_line(a, start)
+  swaps_slice(a, b, start, a.size)
+}
+
+proof fn swaps_hand_and_steps(a: [u8], b: [u8]) {
+  require is_swap(a, b), not a.has('\n'), not a.has('#'), a.has('|')
+  require grammar.is_hand(a.cut('|').0.trim_chars(blanks)), not after(a, '|').has('!')
+  claim b.has('|') and is_mirror(a.cut('|').0, b.cut('|').0)
+  claim if a.cut('|').0.has('!') {
+    after(b, '|') == after(a, '|')
+  } else {
+    is_mirror(after(a, '|'), after(b, '|'))
+  }
+
+  cuts_alike(a, b, '|')
+  side = a.cut('|').0.skip(0, blanks)
+  end = a.find_or_end('|')
+  prove every at in 0..end {
+    (a[at] is '<' | '>') == (at == side) and (a[at] != '!' or at == side + 1)
+  }
+
+  prove every at in 0..a.size {
+    has_mark_at(a, at) == (a.cut('|').0.has('!') and at == side + 1)
+  }
+
+  prove every at in 0..a.size { is_kept(a, at) == (a.cut('|').0.has('!') and at > side + 1) } by {
+    kept_in_line(a, at)
+  }
+}
+
+proof fn steps_have_no_mark(a: [u8]) {
+  require grammar.is_steps(a)
+  decreases a.size
+  claim not a.has('!')
+
+  phrase = a.cut(';').0
+  form_has_no_mark(phrase.cut('*').0.trim_chars(blanks))
+  if a.has(';') { steps_have_no_mark(after(a, ';')) }
+}
+
+proof fn form_has_no_mark(a: [u8]) {
+  require grammar.is_form(a)
+  claim not a.has('!')
+
+  if a.size > 0 { hand_has_no_mark(a[1..]) }
+  hand_has_no_mark(a)
+  hand_has_no_mark(a.cut('/').0)
+  hand_has_no_mark(after(a, '/'))
+  hand_has_no_mark(a.cut('&').0)
+  hand_has_no_mark(after(a, '&'))
+}
+
+proof fn hand_has_no_mark(a: [u8]) {
+  claim if grammar.is_pose(a) or grammar.is_held_hand(a) or grammar.is_at_rest(a) { not a.has('!') }
+}
