@@ -100,7 +100,7 @@ pub fn read(text: Str) -> List<Entry> {
 }
 
 // The entry has the word, region, hand and steps that are on its line.
-spec fn is_written_in(text: [u8], entry: Entry) -> Bool {
+pub spec fn is_written_in(text: [u8], entry: Entry) -> Bool {
   1 <= entry.line <= text.parts('\n').size
     and spelling.spells_entry(
       grammar.entry_part(grammar.content(text.parts('\n')[entry.line - 1], entry.line == 1)),
@@ -109,7 +109,7 @@ spec fn is_written_in(text: [u8], entry: Entry) -> Bool {
 }
 
 // The numbers of the lines that hold an entry, among the first `count`.
-spec fn entry_lines(text: [u8], count: Int) -> [Int] {
+pub spec fn entry_lines(text: [u8], count: Int) -> [Int] {
   if count <= 0 { return [] }
   line = text.parts('\n').get(count - 1) else []
   is_blank = grammar.entry_part(grammar.content(line, count == 1)).size == 0

@@ -38,7 +38,7 @@ pub spec fn meaning(phrases: [Phrase]) -> [Step] {
 }
 
 // The table of forms in NOTATION.md.
-spec fn longhand(form: Form) -> [Step] {
+pub spec fn longhand(form: Form) -> [Step] {
   match form {
     :spelled_out(step) => [step]
     :one_handed(p) => [both(p, none)]

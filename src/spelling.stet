@@ -51,11 +51,11 @@ pub spec fn spells_form(text: [u8], form: Form) -> Bool {
   }
 }
 
-spec fn spells_hand(text: [u8], hand: Pose?) -> Bool {
+pub spec fn spells_hand(text: [u8], hand: Pose?) -> Bool {
   if hand is some(pose) { spells_pose(text, pose) } else { grammar.is_at_rest(text) }
 }
 
-spec fn spells_held_hand(text: [u8], handshape: Handshape, place: Place) -> Bool {
+pub spec fn spells_held_hand(text: [u8], handshape: Handshape, place: Place) -> Bool {
   text.trim_chars(blanks).parts('.') is [first, second]
     and first == handshape.code
     and spells_code(second, place.area.code, place.side)

@@ -3,10 +3,15 @@
 // Outside comments, the notation uses < and > for sides and for nothing else. So this works on the
 // text and not on the entries, which keeps the volunteers' shorthand, layout and comments.
 // A word can't hold a side, so a ! that follows one is HAND's mark, and the steps come after that.
-part proofs/swap, proofs/fields
+part proofs/swap, proofs/fields, proofs/mirror
 
+import ./compare { relation }
 import ./dictionary
+import ./entries { Entry }
 import ./grammar { blanks }
+import ./shorthand { Form, Phrase }
+import ./signs { Handshape, Place, Pose, Step }
+import ./spelling
 
 // Refuses a dictionary that has a mistake, since < and > might not be sides in that line.
 pub fn dictionary_text(text: Str) -> Text {
@@ -99,4 +104,34 @@ spec fn is_mirror(a: [u8], b: [u8]) -> Bool {
   a.size == b.size and every at in 0..a.size {
     b[at] == if a[at] == '<' { '>' } else if a[at] == '>' { '<' } else { a[at] }
   }
+}
+
+// So `duplicates` and `pairs`, which list just the related entries, find the same after a swap.
+pub proof fn a_swap_changes_no_relation(text: Str, found: [Entry], swapped: [Entry]) {
+  require dictionary.read(text) succeeds, found == dictionary.read(text)
+  require swapped == dictionary.read(dictionary_text(text))
+  claim found.size == swapped.size
+  claim every at in 0..found.size { is_compared_alike(found[at], swapped[at]) }
+  claim every first in 0..found.size {
+    every second in 0..found.size {
+      relation(swapped[first], swapped[second]) == relation(found[first], found[second])
+    }
+  }
+
+  swaps_read_entries(text, dictionary_text(text), found, swapped)
+  prove every first in 0..found.size {
+    every second in 0..found.size {
+      relation(swapped[first], swapped[second]) == relation(found[first], found[second])
+    }
+  } by {
+    relates_alike(found[first], found[second], swapped[first], swapped[second])
+  }
+}
+
+spec fn is_compared_alike(a: Entry, b: Entry) -> Bool {
+  a.line == b.line
+    and a.word == b.word
+    and a.word_key == b.word_key
+    and a.region == b.region
+    and compare.is_same_sign(a, b)
 }

@@ -1,0 +1,264 @@
+part of swap
+
+// Exchanging the sides in an entry's steps spells their mirror image, whatever the shorthand. And a
+// text spells only one thing. So a swapped entry is compared as it was before.
+
+proof fn swaps_read_entries(a: [u8], b: [u8], before: [Entry], swapped: [Entry]) {
+  require is_swap(a, b), grammar.is_dictionary(a)
+  require before.map(entry => entry.line) == dictionary.entry_lines(a, a.parts('\n').size)
+  require swapped.map(entry => entry.line) == dictionary.entry_lines(b, b.parts('\n').size)
+  require every entry in before { dictionary.is_written_in(a, entry) }
+  require every entry in swapped { dictionary.is_written_in(b, entry) }
+  claim before.size == swapped.size
+  claim every at in 0..before.size { is_compared_alike(before[at], swapped[at]) }
+
+  swaps_lines(a, b)
+  keeps_entry_lines(a, b, a.parts('\n').size)
+  prove every at in 0..before.size { is_compared_alike(before[at], swapped[at]) } by {
+    line = before[at].line - 1
+    prove swapped[at].line == before[at].line
+    swaps_entry_on(a, b, line)
+    swaps_spelled_entry(entry_on(a, line), entry_on(b, line), before[at], swapped[at])
+  }
+}
+
+proof fn keeps_entry_lines(a: [u8], b: [u8], count: Int) {
+  require is_swap(a, b), grammar.is_dictionary(a), 0 <= count <= a.parts('\n').size
+  decreases count
+  claim dictionary.entry_lines(a, count) == dictionary.entry_lines(b, count)
+
+  if count > 0 {
+    swaps_entry_on(a, b, count - 1)
+    keeps_entry_lines(a, b, count - 1)
+  }
+}
+
+proof fn swaps_spelled_entry(a: [u8], b: [u8], x: Entry, y: Entry) {
+  require are_fields_swapped(a, b), spelling.spells_entry(a, x), spelling.spells_entry(b, y)
+  require x.line == y.line
+  claim is_compared_alike(x, y)
+
+  mirrors_trimmed(a.parts('|')[2], b.parts('|')[2])
+  prove x.is_marked == a.parts('|')[2].has('!')
+  prove y.is_marked == x.is_marked and y.dominant != x.dominant
+  steps = a.parts('|')[3].trim_chars(blanks)
+  new_steps = b.parts('|')[3].trim_chars(blanks)
+  if not x.is_marked { mirrors_trimmed(a.parts('|')[3], b.parts('|')[3]) }
+  prove every p: List<Phrase> {
+    every q: List<Phrase> {
+      if spelling.spells_phrases(steps, p) and spelling.spells_phrases(new_steps, q) {
+        if x.is_marked {
+          shorthand.meaning(p) == shorthand.meaning(q)
+        } else {
+          are_mirrored(shorthand.meaning(p), shorthand.meaning(q))
+        }
+      }
+    }
+  } by {
+    if x.is_marked { spells_just(steps, p, q) } else { mirrors_phrases(steps, new_steps, p, q) }
+  }
+
+  prove if x.is_marked { x.steps == y.steps } else { are_mirrored(x.steps, y.steps) }
+}
+
+spec fn are_mirrored(x: [Step], y: [Step]) -> Bool {
+  x.size == y.size and every at in 0..x.size {
+    y[at].dominant == x[at].dominant?.mirror_image() and y[at].other == x[at].other?.mirror_image()
+  }
+}
+
+spec fn mirrored_form(form: Form) -> Form {
+  match form {
+    :spelled_out(step) => :spelled_out(Step {
+      dominant: step.dominant?.mirror_image(),
+      other: step.other?.mirror_image(),
+    })
+    :one_handed(pose) => :one_handed(pose.mirror_image())
+    :mirrored(pose) => :mirrored(pose.mirror_image())
+    :alternating(pose) => :alternating(pose.mirror_image())
+    :held(pose, handshape, place) =>
+      :held(pose.mirror_image(), handshape, Place { ..place, side: place.side?.opposite() })
+  }
+}
+
+proof fn mirrors_phrases(a: [u8], b: [u8], x: [Phrase], y: [Phrase]) {
+  require is_mirror(a, b), spelling.spells_phrases(a, x), spelling.spells_phrases(b, y)
+  claim are_mirrored(shorthand.meaning(x), shorthand.meaning(y))
+
+  mirrors_parts(a, b, ';')
+  prove every at in 0..x.size {
+    y[at].form == mirrored_form(x[at].form) and y[at].times == x[at].times
+  } by {
+    mirrors_phrase(a.parts(';')[at], b.parts(';')[at], x[at], y[at])
+  }
+
+  mirrors_meaning(x, y)
+}
+
+proof fn mirrors_meaning(x: [Phrase], y: [Phrase]) {
+  require x.size == y.size
+  require every at in 0..x.size {
+    y[at].form == mirrored_form(x[at].form) and y[at].times == x[at].times
+  }
+
+  decreases x.size
+  claim are_mirrored(shorthand.meaning(x), shorthand.meaning(y))
+
+  if x.size > 0 {
+    last = x.size - 1
+    mirrors_meaning(x[..last], y[..last])
+    prove are_mirrored(shorthand.longhand(x[last].form), shorthand.longhand(y[last].form))
+    mirrors_repeated(
+      shorthand.longhand(x[last].form),
+      shorthand.longhand(y[last].form),
+      x[last].times,
+    )
+  }
+}
+
+proof fn mirrors_repeated(x: [Step], y: [Step], times: Int) {
+  require are_mirrored(x, y), times >= 0
+  decreases times
+  claim are_mirrored(x.repeat(times), y.repeat(times))
+
+  if times > 0 { mirrors_repeated(x, y, times - 1) }
+}
+
+proof fn mirrors_phrase(a: [u8], b: [u8], x: Phrase, y: Phrase) {
+  require is_mirror(a, b), spelling.spells_phrase(a, x), spelling.spells_phrase(b, y)
+  claim y.form == mirrored_form(x.form) and y.times == x.times
+
+  mirrors_cut(a, b, '*')
+  mirrors_trimmed(after(a, '*'), after(b, '*'))
+  mirrors_trimmed(a.cut('*').0, b.cut('*').0)
+  mirrors_form(a.cut('*').0.trim_chars(blanks), b.cut('*').0.trim_chars(blanks), x.form)
+  spells_one_form(b.cut('*').0.trim_chars(blanks), y.form, mirrored_form(x.form))
+}
+
+proof fn mirrors_form(a: [u8], b: [u8], form: Form) {
+  require is_mirror(a, b), spelling.spells_form(a, form)
+  claim spelling.spells_form(b, mirrored_form(form))
+
+  match form {
+    :spelled_out(step) => {
+      mirrors_cut(a, b, '&')
+      mirrors_hand(a.cut('&').0, b.cut('&').0, step.dominant)
+      mirrors_hand(after(a, '&'), after(b, '&'), step.other)
+    }
+    :one_handed(pose) => mirrors_hand(a, b, pose)
+    :mirrored(pose) | :alternating(pose) => mirrors_hand(a[1..], b[1..], pose)
+    :held(pose, _, _) => {
+      mirrors_cut(a, b, '/')
+      mirrors_hand(a.cut('/').0, b.cut('/').0, pose)
+      mirrors_trimmed(after(a, '/'), after(b, '/'))
+      mirrors_parts(after(a, '/').trim_chars(blanks), after(b, '/').trim_chars(blanks), '.')
+    }
+  }
+}
+
+proof fn mirrors_hand(a: [u8], b: [u8], hand: Pose?) {
+  require is_mirror(a, b), spelling.spells_hand(a, hand)
+  claim spelling.spells_hand(b, hand?.mirror_image())
+
+  mirrors_trimmed(a, b)
+  mirrors_parts(a.trim_chars(blanks), b.trim_chars(blanks), '.')
+}
+
+proof fn mirrors_trimmed(a: [u8], b: [u8]) {
+  require is_mirror(a, b)
+  claim is_mirror(a.trim_chars(blanks), b.trim_chars(blanks))
+}
+
+proof fn mirrors_cut(a: [u8], b: [u8], separator: u8) {
+  require is_mirror(a, b), separator is not '<' | '>'
+  claim a.has(separator) == b.has(separator)
+  claim is_mirror(a.cut(separator).0, b.cut(separator).0)
+  claim is_mirror(after(a, separator), after(b, separator))
+
+  cuts_alike(a, b, separator)
+}
+
+proof fn mirrors_parts(a: [u8], b: [u8], separator: u8) {
+  require is_mirror(a, b), separator is not '<' | '>'
+  decreases a.size
+  claim a.parts(separator).size == b.parts(separator).size
+  claim every at, part in a.parts(separator) { is_mirror(part, b.parts(separator)[at]) }
+
+  mirrors_cut(a, b, separator)
+  if a.has(separator) {
+    mirrors_parts(after(a, separator), after(b, separator), separator)
+  }
+}
+
+proof fn spells_just(a: [u8], x: [Phrase], y: [Phrase]) {
+  require spelling.spells_phrases(a, x), spelling.spells_phrases(a, y)
+  claim x == y
+
+  prove every at in 0..x.size { x[at] == y[at] } by {
+    spells_one_form(a.parts(';')[at].cut('*').0.trim_chars(blanks), x[at].form, y[at].form)
+  }
+}
+
+proof fn spells_one_form(a: [u8], x: Form, y: Form) {
+  require spelling.spells_form(a, x), spelling.spells_form(a, y)
+  claim x == y
+
+  has_symbol_of(a, x)
+  has_symbol_of(a, y)
+  match (x, y) {
+    (:spelled_out(p), :spelled_out(q)) => {
+      spells_one_hand(a.cut('&').0, p.dominant, q.dominant)
+      spells_one_hand(after(a, '&'), p.other, q.other)
+    }
+    (:one_handed(p), :one_handed(q)) => spells_one_hand(a, p, q)
+    (:mirrored(p), :mirrored(q)) | (:alternating(p), :alternating(q)) =>
+      spells_one_hand(a[1..], p, q)
+    (:held(p, _, _), :held(q, _, _)) => spells_one_hand(a.cut('/').0, p, q)
+    else => {}
+  }
+}
+
+proof fn spells_one_hand(a: [u8], x: Pose?, y: Pose?) {
+  require spelling.spells_hand(a, x), spelling.spells_hand(a, y)
+  claim x == y
+}
+
+// Each form has its own symbol, and no other's.
+proof fn has_symbol_of(a: [u8], form: Form) {
+  require spelling.spells_form(a, form)
+  claim a.has('&') == (form is :spelled_out(_)) and a.has('/') == (form is :held(_, _, _))
+  claim a.has('=') == (form is :mirrored(_)) and a.has('~') == (form is :alternating(_))
+
+  match form {
+    :spelled_out(step) => {
+      hand_has_no_symbol(a.cut('&').0, step.dominant)
+      hand_has_no_symbol(after(a, '&'), step.other)
+    }
+    :one_handed(pose) => hand_has_no_symbol(a, pose)
+    :mirrored(pose) | :alternating(pose) => hand_has_no_symbol(a[1..], pose)
+    :held(pose, handshape, place) => {
+      hand_has_no_symbol(a.cut('/').0, pose)
+      held_hand_has_no_symbol(after(a, '/'), handshape, place)
+    }
+  }
+}
+
+proof fn hand_has_no_symbol(a: [u8], hand: Pose?) {
+  require spelling.spells_hand(a, hand)
+  claim every byte in a { byte is not '&' | '/' | '=' | '~' }
+}
+
+proof fn held_hand_has_no_symbol(a: [u8], handshape: Handshape, place: Place) {
+  require spelling.spells_held_hand(a, handshape, place)
+  claim every byte in a { byte is not '&' | '/' | '=' | '~' }
+}
+
+proof fn relates_alike(a: Entry, b: Entry, new_a: Entry, new_b: Entry) {
+  require is_compared_alike(a, new_a), is_compared_alike(b, new_b)
+  claim relation(new_a, new_b) == relation(a, b)
+
+  prove compare.is_same_sign(new_a, new_b) == compare.is_same_sign(a, b)
+  prove every feature: compare.Feature {
+    compare.differs_only_in(new_a, new_b, feature) == compare.differs_only_in(a, b, feature)
+  }
+}
