@@ -39,12 +39,5 @@ proof fn is_text_if_each_line_is(contents: [u8]) {
   decreases contents.size
   claim is_utf8(contents) or any line in contents.parts('\n') { not is_utf8(line) }
 
-  if contents.cut('\n') is (first, some(rest)) {
-    is_text_if_each_line_is(rest)
-    parts_join(first, '\n', rest)
-    if is_utf8(first) and is_utf8(rest) {
-      utf8_join(first, "\n")
-      utf8_join(first + "\n".bytes, rest)
-    }
-  }
+  if contents.cut('\n') is (_, some(rest)) { is_text_if_each_line_is(rest) }
 }

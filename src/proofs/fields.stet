@@ -12,30 +12,7 @@ proof fn swaps_slice(a: [u8], b: [u8], start: Int, end: Int) {
   require not is_kept(a, start), start == 0 or a[start - 1] is not '<' | '>'
   claim is_swap(a[start..end], b[start..end])
 
-  prove every at in 0..end - start { is_kept(a[start..end], at) == is_kept(a, start + at) } by {
-    kept_in_slice(a, start, end, at)
-  }
-}
-
-proof fn kept_in_slice(a: [u8], start: Int, end: Int, at: Int) {
-  require 0 <= start <= end <= a.size, 0 <= at <= end - start
-  require not is_kept(a, start), start == 0 or a[start - 1] is not '<' | '>'
-  decreases at
-  claim is_kept(a[start..end], at) == is_kept(a, start + at)
-
-  if at > 0 { kept_in_slice(a, start, end, at - 1) }
-}
-
-spec fn has_mark_at(a: [u8], at: Int) -> Bool {
-  1 <= at < a.size and a[at] == '!' and a[at - 1] is '<' | '>'
-}
-
-proof fn kept_in_line(a: [u8], at: Int) {
-  require not a.has('\n'), 0 <= at <= a.size
-  decreases at
-  claim is_kept(a, at) == any before in 0..at { a[before] == '#' or has_mark_at(a, before) }
-
-  if at > 0 { kept_in_line(a, at - 1) }
+  prove every at in 0..end - start { is_kept(a[start..end], at) == is_kept(a, start + at) }
 }
 
 proof fn swaps_entry_on(a: [u8], b: [u8], at: Size) {
@@ -57,7 +34,6 @@ proof fn swaps_lines(a: [u8], b: [u8]) {
   claim a.parts('\n').size == b.parts('\n').size
   claim every at, line in a.parts('\n') { is_swap(line, b.parts('\n')[at]) }
 
-  cuts_alike(a, b, '\n')
   end = a.find_or_end('\n')
   swaps_slice(a, b, 0, end)
   if end < a.size {
@@ -71,7 +47,6 @@ proof fn swaps_content(a: [u8], b: [u8], is_first: Bool) {
   claim is_swap(grammar.content(a, is_first), grammar.content(b, is_first))
 
   start = if is_first and a.starts_with("\u{feff}") { 3 } else { 0 }
-  kept_in_line(a, start)
   swaps_slice(a, b, start, start + grammar.content(a, is_first).size)
 }
 
@@ -79,9 +54,7 @@ proof fn swaps_trimmed(a: [u8], b: [u8]) {
   require is_swap(a, b), not a.has('\n')
   claim is_swap(a.trim_chars(blanks), b.trim_chars(blanks))
 
-  trims_alike(a, b)
   start = a.skip(0, blanks)
-  kept_in_line(a, start)
   swaps_slice(a, b, start, start + a.trim_chars(blanks).size)
 }
 
@@ -89,8 +62,6 @@ proof fn swaps_entry_part(a: [u8], b: [u8]) {
   require is_swap(a, b), not a.has('\n')
   claim is_swap(grammar.entry_part(a), grammar.entry_part(b))
 
-  cuts_alike(a, b, '#')
-  swaps_slice(a, b, 0, a.find_or_end('#'))
   swaps_trimmed(a.cut('#').0, b.cut('#').0)
 }
 
@@ -124,9 +95,7 @@ proof fn swaps_field(a: [u8], b: [u8]) {
   require not a.cut('|').0.has('<'), not a.cut('|').0.has('>')
   claim b.has('|') and b.cut('|').0 == a.cut('|').0 and is_swap(after(a, '|'), after(b, '|'))
 
-  cuts_alike(a, b, '|')
   start = a.find_or_end('|') + 1
-  kept_in_line(a, start)
   swaps_slice(a, b, start, a.size)
 }
 
@@ -141,19 +110,10 @@ proof fn swaps_hand_and_steps(a: [u8], b: [u8]) {
   }
 
   cuts_alike(a, b, '|')
+
+  // The steps hold no !, so the only mark is the one straight after HAND's side.
   side = a.cut('|').0.skip(0, blanks)
-  end = a.find_or_end('|')
-  prove every at in 0..end {
-    (a[at] is '<' | '>') == (at == side) and (a[at] != '!' or at == side + 1)
-  }
-
-  prove every at in 0..a.size {
-    has_mark_at(a, at) == (a.cut('|').0.has('!') and at == side + 1)
-  }
-
-  prove every at in 0..a.size { is_kept(a, at) == (a.cut('|').0.has('!') and at > side + 1) } by {
-    kept_in_line(a, at)
-  }
+  prove every at in 0..a.size { is_kept(a, at) == (a.cut('|').0.has('!') and at > side + 1) }
 }
 
 proof fn steps_have_no_mark(a: [u8]) {
@@ -171,7 +131,6 @@ proof fn form_has_no_mark(a: [u8]) {
   claim not a.has('!')
 
   if a.size > 0 { hand_has_no_mark(a[1..]) }
-  hand_has_no_mark(a)
   hand_has_no_mark(a.cut('/').0)
   hand_has_no_mark(after(a, '/'))
   hand_has_no_mark(a.cut('&').0)

@@ -16,7 +16,6 @@ proof fn swaps_read_entries(a: [u8], b: [u8], before: [Entry], swapped: [Entry])
   keeps_entry_lines(a, b, a.parts('\n').size)
   prove every at in 0..before.size { is_compared_alike(before[at], swapped[at]) } by {
     line = before[at].line - 1
-    prove swapped[at].line == before[at].line
     swaps_entry_on(a, b, line)
     swaps_spelled_entry(entry_on(a, line), entry_on(b, line), before[at], swapped[at])
   }
@@ -40,10 +39,8 @@ proof fn swaps_spelled_entry(a: [u8], b: [u8], x: Entry, y: Entry) {
 
   mirrors_trimmed(a.parts('|')[2], b.parts('|')[2])
   prove x.is_marked == a.parts('|')[2].has('!')
-  prove y.is_marked == x.is_marked and y.dominant != x.dominant
   steps = a.parts('|')[3].trim_chars(blanks)
   new_steps = b.parts('|')[3].trim_chars(blanks)
-  if not x.is_marked { mirrors_trimmed(a.parts('|')[3], b.parts('|')[3]) }
   prove every p: List<Phrase> {
     every q: List<Phrase> {
       if spelling.spells_phrases(steps, p) and spelling.spells_phrases(new_steps, q) {
@@ -130,7 +127,6 @@ proof fn mirrors_phrase(a: [u8], b: [u8], x: Phrase, y: Phrase) {
 
   mirrors_cut(a, b, '*')
   mirrors_trimmed(after(a, '*'), after(b, '*'))
-  mirrors_trimmed(a.cut('*').0, b.cut('*').0)
   mirrors_form(a.cut('*').0.trim_chars(blanks), b.cut('*').0.trim_chars(blanks), x.form)
   spells_one_form(b.cut('*').0.trim_chars(blanks), y.form, mirrored_form(x.form))
 }
@@ -174,8 +170,6 @@ proof fn mirrors_cut(a: [u8], b: [u8], separator: u8) {
   claim a.has(separator) == b.has(separator)
   claim is_mirror(a.cut(separator).0, b.cut(separator).0)
   claim is_mirror(after(a, separator), after(b, separator))
-
-  cuts_alike(a, b, separator)
 }
 
 proof fn mirrors_parts(a: [u8], b: [u8], separator: u8) {
@@ -184,7 +178,6 @@ proof fn mirrors_parts(a: [u8], b: [u8], separator: u8) {
   claim a.parts(separator).size == b.parts(separator).size
   claim every at, part in a.parts(separator) { is_mirror(part, b.parts(separator)[at]) }
 
-  mirrors_cut(a, b, separator)
   if a.has(separator) {
     mirrors_parts(after(a, separator), after(b, separator), separator)
   }
@@ -257,7 +250,6 @@ proof fn relates_alike(a: Entry, b: Entry, new_a: Entry, new_b: Entry) {
   require is_compared_alike(a, new_a), is_compared_alike(b, new_b)
   claim relation(new_a, new_b) == relation(a, b)
 
-  prove compare.is_same_sign(new_a, new_b) == compare.is_same_sign(a, b)
   prove every feature: compare.Feature {
     compare.differs_only_in(new_a, new_b, feature) == compare.differs_only_in(a, b, feature)
   }
