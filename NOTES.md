@@ -31,13 +31,16 @@ None.
 - An entry whose HAND is `>!` or `<!` is *marked*: it keeps its direction whichever hand makes it.
   It's compared as written, and never as a mirror image. The mark itself isn't a feature, so a marked
   entry can be a duplicate of an unmarked one.
+- Two left-handed entries with the same steps, of which only one is marked, have different signs
+  unless those steps are their own mirror image.
 - `swap` exchanges only the `<` or `>` in a marked entry's HAND. `expand` ends its heading with
   `, fixed direction`. A `!` in a word or a comment marks nothing.
 - Each two entries with one sign get a line. A word that has no sign yet belongs in a comment, and
   not under a placeholder.
 - One word with the same sign in two regions isn't listed at all, even if one of them is BR.
 - A byte-order mark is allowed only at the start of the file, or in a word or a comment. So one that
-  lands before a comment or a blank line when files are joined is a mistake.
+  lands before a comment or a blank line when files are joined is a mistake. If the first file ends
+  in a comment with no line ending, the next file's first line becomes part of that comment.
 - If any line has a mistake, every command reports one mistake for each such line, and does
   nothing else.
 - If a file isn't UTF-8, every command names each line that isn't, comments included, counting by

@@ -39,20 +39,27 @@ sides with the hand.
 
 It exits with 1 for mistakes in the dictionary, a disagreement with the old reader or a bad line
 from the old writer, with 2 for a wrong command line or a file that can't be read or saved, and with
-3 if output was lost. If the Python code crashes, it exits with 101, and nothing is written.
+3 if output was lost. A file that isn't UTF-8 also gives 2, with a message for each line that isn't.
+If the Python code crashes, it exits with 101, and nothing is written.
 
 ## What's proved
 - **Reading.** A dictionary is accepted just when it follows the notation, as src/grammar.stet
   restates it. Each line that has more than a comment gives one entry, in order, with the word,
-  region, hand and steps that are written on it (src/spelling.stet).
+  region, hand, mark and steps that are written on it (src/spelling.stet).
+- **Encoding.** Decoding a file fails just when it isn't UTF-8, and finds just the lines that aren't,
+  once each and in order. The command then exits with 2, with no output and no change to the file.
+  Printing a message for each of those lines is only tested.
 - **Shorthand.** Each form expands to the steps that the notation defines, so two ways of writing
   the same steps expand identically, wherever they are in an entry.
-- **Swapping.** A swap exchanges each `<` and `>` outside the comments, and changes nothing else.
-  Every valid dictionary can be swapped, the result is valid too, and swapping that restores the
-  text byte for byte.
+- **Swapping.** A swap exchanges the `<` or `>` in each HAND, and those in an unmarked entry's steps,
+  and changes nothing else. So a marked entry's steps stay as written, and any other's become their
+  mirror image. Any two entries are related afterwards just as they were before, so `duplicates` and
+  `pairs` find the same. Every valid dictionary can be swapped, the result is valid too, and swapping
+  that restores the text byte for byte.
 - **Comparing.** Two entries are a contrasting pair only if exactly one feature differs, and entries
-  of different regions are never duplicates. Each row of the table above holds exactly. Deciding
-  whether two spellings are one word is only tested.
+  of different regions are never duplicates. Each row of the table above holds exactly, with only
+  the unmarked left-handed entries mirrored. Deciding whether two spellings are one word, whatever
+  their case, apostrophes and hyphens, is only tested.
 - **Searching.** The search finds every two entries that the table relates, and no others, and
   `duplicates` and `pairs` print a line for each. What those lines say, and that there are no others
   or repeats, is only tested.
@@ -70,8 +77,8 @@ from the old writer, with 2 for a wrong command line or a file that can't be rea
 ## What's checked on every run
 `write` stops unless both readers agree on the dictionary, the old writer's lines hold no `#` or
 line feed, and both readers then find those same entries in the rewrite. That's how it never changes
-or loses an entry. Nothing is proved about the Python code, so it's only tested that `check` and
-`write` succeed on a valid dictionary.
+or loses an entry, or adds or loses a mark. Nothing is proved about the Python code, so it's only
+tested that `check` and `write` succeed on a valid dictionary.
 
 ## What's only tested
 Besides the limits above:
@@ -79,9 +86,9 @@ Besides the limits above:
   reads the page itself.
 - The two readers agree on generated and mistyped entries, stray line breaks and blank-looking words.
 - The command line chooses the right command and options.
-- One swap gives the mirror image.
-- `expand` prints the right steps, and each mistake gets the right message, which names any
-  character that can't be seen.
+- `check` reports a mark that only one reader finds.
+- `expand` prints the right heading and steps, and each mistake gets the right message, which names
+  any character that can't be seen.
 - The old writer spells out both hands, or abbreviates them with `--shorthand`.
 - `write` keeps blank lines, line endings and the layout around an entry.
 - A crash or a failing disk leaves either the old file or the new one, and `write --in-place` gives
