@@ -14,6 +14,10 @@ None.
 8. A swap never changes what `duplicates` and `pairs` find, and never changes the steps written in a
    marked entry.
 9. Writing back never adds or loses a mark.
+10. No word and no sign is in two of a lesson's pairs.
+11. Each pair in a lesson is a contrasting pair of my class's own signs, and a lesson is short only
+    when no candidate could be added.
+12. Swapping my dictionary, or writing it back, never changes a lesson.
 
 ## Other rules
 - Words are the same whatever their case, and however wide the gaps in them are. Accents count, and
@@ -52,3 +56,20 @@ None.
   if the old writer adds a comment or a line of its own.
 - `write --in-place` fails if someone saves the file while it works. An editor's save in the last
   instant before the file is replaced can't be noticed, so close the dictionary first.
+- A class uses its region's entries, and the BR entries of each word that has none in that region.
+  No other entry plays any part in its lesson, not even in a warning.
+- A lesson's *candidates* are the contrasting pairs among the class's signs. `--by` keeps one
+  feature's, and if words are named, a candidate has at least one of them.
+- A pair's *changes* are the codes that differ, step by step and with the dominant hand first. The
+  earlier entry's code comes first, and both are shown as they're compared. A change is left out if
+  it equals an earlier one or its mirror image, but `B vs A` isn't `A vs B`.
+- Candidates are ordered by fewest changes, fewest expanded steps, the earlier entry's line and then
+  the later one's. Each is taken unless a pair already taken has one of its words or signs, until
+  there are `--count` pairs. A lesson with none says `no pairs`.
+- Under a pair is a warning for each other word of the class that has one of its signs, even if that
+  word is in the lesson. It names the word's first entry with that sign. The earlier entry's
+  warnings come first, each entry's are in file order, and a warning doesn't use a word up.
+- Each named word that's in no pair gets a line at the end, in the order and the first spelling in
+  which it was named: `left out` if the class has a sign for it, and otherwise `no sign in` the
+  class's region. Neither is a failure.
+- `--region` takes a code as the notation has it, so `sp` is refused. `--count` has no upper limit.
