@@ -34,6 +34,15 @@ pub table Region | code: Str {
   to             | "TO"
 }
 
+pub Region is Shown {
+  fn text(self) -> Text { @code }
+}
+
+pub Region is FromText {
+  misfit = "must be BR or a state's two capital letters"
+  fn read(text: Str) -> Region? { Region.all.first_where(region => region.code == text) }
+}
+
 pub data Entry {
   line: Int,
   word: Text,
@@ -85,6 +94,9 @@ pub fn Entry.compared_step(self, at: Size) -> Step {
   if @is_marked or @dominant == :right { return step }
   Step { dominant: step.dominant?.mirror_image(), other: step.other?.mirror_image() }
 }
+
+// Entries have the same sign just when these are equal.
+pub fn Entry.sign(self) -> List<Step> { List.filled_by(@steps.size, at => @compared_step(at)) }
 
 pub data Hands { right: Pose?, left: Pose? }
 

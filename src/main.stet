@@ -8,8 +8,9 @@ import system
 import ./crosscheck
 import ./dictionary
 import ./encoding
-import ./entries { Entry }
+import ./entries { Entry, Region }
 import ./legacy { Legacy }
+import ./lessons { Request }
 import ./report
 import ./rewrite
 import ./swap
@@ -27,12 +28,19 @@ claim before file_changes.Snapshot.replace_if_unchanged(seen, _, saved, _) {
 data Options { command: Command }
 
 type Command =
-  | expand(file: cli.File)        // show each entry's steps for both hands
-  | swap(file: cli.File)          // print the dictionary with each dominant hand swapped
-  | duplicates(file: cli.File)    // list the entries that have the same sign
-  | pairs(file: cli.File)         // list the entries that differ in just one feature
-  | check(file: cli.File)         // compare the expansions with the old Python reader's
-  | write(file: cli.File, Write)  // print the dictionary with its expansions, by the old writer
+  | expand(file: cli.File)          // show each entry's steps for both hands
+  | swap(file: cli.File)            // print the dictionary with each dominant hand swapped
+  | duplicates(file: cli.File)      // list the entries that have the same sign
+  | pairs(file: cli.File)           // list the entries that differ in just one feature
+  | lesson(file: cli.File, Lesson)  // pick contrasting pairs for a class
+  | check(file: cli.File)           // compare the expansions with the old Python reader's
+  | write(file: cli.File, Write)    // print the dictionary with its expansions, by the old writer
+
+data Lesson {
+  region: Region = :br,  // the class's region
+}
+
+fn Lesson.request(self) -> Request { Request { region: @region, count: 10 } }
 
 data Write {
   in_place: Bool,   // replace the file, and print nothing
@@ -40,6 +48,7 @@ data Write {
 }
 
 Options is cli.Cli { command as "COMMAND" }
+Lesson is cli.Cli { region as "--region REGION" }
 Write is cli.Cli
 
 fn read_text(path: Path) -> Text {
@@ -120,6 +129,7 @@ fn run(command: Command) -> Text {
     :swap(file) => swap.dictionary_text(read_text(file.path()))
     :duplicates(file) => report.duplicates(read_entries(file))
     :pairs(file) => report.near_matches(read_entries(file))
+    :lesson(file, lesson) => report.lesson(read_entries(file), lesson.request())
     :check(file) => report.agreement(crosscheck.read(read_text(file.path())))
     :write(file, write) if write.in_place => {
       write_in_place(file.path(), write.shorthand)

@@ -176,6 +176,75 @@ test "nor does it make a word contrast with itself" with scenarios {
   })
 }
 
+test "a lesson has the pairs with the fewest changes first, and then the shortest" with scenarios {
+  text = """
+    UM | BR | > | A.testa.toque ; B.testa.cima
+    DOIS | BR | > | C.testa.toque ; D.testa.cima
+    APRENDER | BR | > | C.testa.fecha *2
+    SÁBADO | BR | > | C.boca.fecha ; C.boca.fecha
+    PESO | BR | > | = 5.ombro>.baixo
+    CHORAR | BR | < | = 5.olho<.baixo
+
+    """
+  stdout = """
+    1. PESO (BR, line 5) and CHORAR (BR, line 6), by place: ombro> vs olho>
+    2. ESQUERDA (BR, line 7) and DIREITA (BR, line 8), by movement: reto< vs reto>
+    3. APRENDER (BR, line 3) and SÁBADO (BR, line 4), by place: testa vs boca
+    4. UM (BR, line 1) and DOIS (BR, line 2), by handshape: A vs C, B vs D
+
+    """
+  with_dictionary(text + directions, () => {
+    expect run_command("lesson words") == CommandResult { stdout }
+    expect read_file("words") == text + directions
+  })
+}
+
+const regional = """
+  DESCULPA | BR | > | Y.queixo.toque
+  TRISTE | BR | > | Y.queixo.baixo
+  Triste | SP | > | Y.peito.baixo
+  AZAR | RJ | > | Y.nariz.baixo
+  MEDO | BR | > | 5.peito.baixo
+  BOBO | SP | > | Y.queixo.torce
+
+  """
+
+test "a class uses its own sign for a word, or else the national one" with scenarios {
+  stdout = """
+    1. DESCULPA (BR, line 1) and BOBO (SP, line 6), by movement: toque vs torce
+    2. Triste (SP, line 3) and MEDO (BR, line 5), by handshape: Y vs 5
+
+    """
+  national = "1. DESCULPA (BR, line 1) and TRISTE (BR, line 2), by movement: toque vs baixo\n"
+  with_dictionary(regional, () => {
+    expect run_command("lesson words --region SP") == CommandResult { stdout }
+    expect run_command(each("lesson words", "lesson words --region BR", "lesson words --region TO"))
+      == CommandResult { stdout: national }
+  })
+}
+
+test "a mistake in another region's entry stops a lesson too" with scenarios {
+  stderr = "signs: line 7: expected a movement, but found \"puxa\"\n"
+  with_dictionary(regional + "GATO | RJ | > | F.boca.puxa\n", () => {
+    expect run_command("lesson words --region SP") == CommandResult { exit_code: 1, stderr }
+  })
+}
+
+test "a dictionary with no contrasting pair has no lesson" with scenarios {
+  text = each("", "VERDE | BR | > | V.queixo.frente\nverde | BR | > | V.queixo.torce\n")
+  with_dictionary(text, () => {
+    expect run_command("lesson words") == CommandResult { stdout: "no pairs\n" }
+  })
+}
+
+test "a lesson's wrong option exits with 2" with scenarios {
+  option = each("--region XX", "--region sp", "--region=", "--region")
+  with_dictionary(regional, () => {
+    refused = run_command("lesson words {option}")
+    expect (refused.exit_code, refused.stdout) == (2, "")
+  })
+}
+
 test "the old reader agrees about the samples" with scenarios {
   with_dictionary(samples, () => {
     expect run_command("check words")
@@ -287,7 +356,8 @@ test "a dictionary with mistakes gets a message for each, and no output" with sc
 
     """
   with_dictionary(text, () => {
-    command = each("expand", "swap", "duplicates", "pairs", "check", "write", "write --in-place")
+    command =
+      each("expand", "swap", "duplicates", "pairs", "lesson", "check", "write", "write --in-place")
     expect run_command("{command} words") == CommandResult { exit_code: 1, stderr }
     expect read_file("words") == text
   })
@@ -322,7 +392,7 @@ test "wherever such a character spoils a line, its message names it" with scenar
 
 test "a file that can't be read exits with 2" with scenarios {
   with_dictionary([0xe3], () => {
-    command = each("expand", "write --in-place")
+    command = each("expand", "lesson", "write --in-place")
     expect run_command("{command} x")
       == CommandResult { exit_code: 2, stderr: "signs: \"x\": no such file or folder\n" }
     expect run_command("{command} words").exit_code == 2
@@ -330,7 +400,7 @@ test "a file that can't be read exits with 2" with scenarios {
 }
 
 const every_command: List<Text> = [
-  "expand", "swap", "duplicates", "pairs", "check", "write", "write --shorthand",
+  "expand", "swap", "duplicates", "pairs", "lesson", "check", "write", "write --shorthand",
   "write --in-place",
 ]
 

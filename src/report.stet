@@ -1,7 +1,9 @@
 // What the commands print.
 import unicode
+import ./changes
 import ./compare { Feature, Relation }
 import ./entries { Entry }
+import ./lessons { Pair, Request }
 import ./matches { Match }
 import ./signs
 
@@ -57,6 +59,22 @@ fn heading(relation: Relation) -> Text {
     :contrast(feature) => "contrasting pair, by {feature.name}"
     :variants(feature) => "variants of one word, by {feature.name}"
   }
+}
+
+pub fn lesson(entries: [Entry], request: Request) -> Text {
+  class = lessons.class_signs(entries, request.region)
+  pairs = lessons.pick(class, request)
+  var text = if pairs.is_empty() { "no pairs\n" } else { "" }
+  for index, pair in pairs { text.add("{index + 1}. {pair_line(class, pair)}") }
+
+  text
+}
+
+fn pair_line(class: [Entry], pair: Pair) -> Text {
+  a = class[pair.first]
+  b = class[pair.second]
+  differences = changes.between(a, b, pair.feature).map(change => change.text())
+  "{label(a)} and {label(b)}, by {pair.feature.name}: {differences.join(", ")}\n"
 }
 
 pub fn agreement(entries: [Entry]) -> Text {
