@@ -5,7 +5,7 @@ import ./entries { Entry, Region }
 import ./matches { Match }
 import ./signs { Step }
 
-pub data Request { region: Region, count: Int }
+pub data Request { region: Region, feature: Feature?, count: Int }
 
 // The region's entries, and the national ones of each word that has none there.
 pub fn class_signs(dictionary: [Entry], region: Region) -> List<Entry> {
@@ -22,7 +22,7 @@ pub data Pair { first: Size, second: Size, feature: Feature }
 // Takes the easiest pairs first, and each word and sign only once.
 pub fn pick(class: [Entry], request: Request) -> List<Pair> {
   var taken = List<Pair>(), used_words = Set<Text>(), used_signs = Set<List<Step>>()
-  for pair in candidates(class).sorted_by(pair => rank(class, pair)) {
+  for pair in candidates(class, request).sorted_by(pair => rank(class, pair)) {
     if taken.size >= request.count { break }
     a = class[pair.first]
     b = class[pair.second]
@@ -39,8 +39,9 @@ pub fn pick(class: [Entry], request: Request) -> List<Pair> {
   taken
 }
 
-fn candidates(class: [Entry]) -> List<Pair> {
-  Feature.all.flat_map(feature => matches.find(class, feature).filter_map(found => as_pair(found)))
+fn candidates(class: [Entry], request: Request) -> List<Pair> {
+  features = Feature.all.filter(feature => request.feature is none or request.feature == feature)
+  features.flat_map(feature => matches.find(class, feature).filter_map(found => as_pair(found)))
 }
 
 fn as_pair(found: Match) -> Pair? {

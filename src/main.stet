@@ -5,6 +5,7 @@ import cli
 import file_changes
 import io
 import system
+import ./compare { Feature }
 import ./crosscheck
 import ./dictionary
 import ./encoding
@@ -37,10 +38,34 @@ type Command =
   | write(file: cli.File, Write)    // print the dictionary with its expansions, by the old writer
 
 data Lesson {
-  region: Region = :br,  // the class's region
+  region: Region = :br,                // the class's region
+  by: Feature?,                        // only pairs that differ in this feature
+  count: Count = Count { pairs: 10 },  // how many pairs to pick
 }
 
-fn Lesson.request(self) -> Request { Request { region: @region, count: 10 } }
+fn Lesson.request(self) -> Request {
+  Request { region: @region, feature: @by, count: @count.pairs }
+}
+
+// A whole number of at least 1, however long.
+data Count { pairs: Int }
+
+Count is Shown {
+  fn text(self) -> Text { "{@pairs}" }
+}
+
+Count is FromText {
+  misfit = "must be a whole number of at least 1"
+
+  fn read(text: Str) -> Count? {
+    digits = text.trim_prefix("+")
+    if not digits.bytes.all(byte => byte.is_digit()) { return none }
+    if digits.bytes.all(byte => byte == '0') { return none }
+
+    // No dictionary has as many pairs as the largest Int, so any larger number means the same.
+    Count { pairs: digits.to_int() else Int.max_value() }
+  }
+}
 
 data Write {
   in_place: Bool,   // replace the file, and print nothing
@@ -48,7 +73,11 @@ data Write {
 }
 
 Options is cli.Cli { command as "COMMAND" }
-Lesson is cli.Cli { region as "--region REGION" }
+
+Lesson is cli.Cli {
+  region as "--region REGION", by as "--by FEATURE", count as "--count N"
+}
+
 Write is cli.Cli
 
 fn read_text(path: Path) -> Text {

@@ -5,6 +5,7 @@ import server/scenarios {
   start_command, write_file,
 }
 import ./generated
+import ./signs
 
 const samples: [u8] = embed "../samples/dictionary.txt"
 
@@ -223,6 +224,43 @@ test "a class uses its own sign for a word, or else the national one" with scena
   })
 }
 
+test "--by keeps one feature's pairs, before any is taken" with scenarios {
+  text = """
+    UM | BR | > | A.boca.abre
+    DOIS | BR | > | B.boca.abre
+    TRÊS | BR | > | A.nariz.abre
+    QUATRO | BR | > | A.boca.fecha
+
+    """
+  (feature, stdout) = each(
+    ("handshape", "1. UM (BR, line 1) and DOIS (BR, line 2), by handshape: A vs B\n"),
+    ("place", "1. UM (BR, line 1) and TRÊS (BR, line 3), by place: boca vs nariz\n"),
+    ("movement", "1. UM (BR, line 1) and QUATRO (BR, line 4), by movement: abre vs fecha\n"),
+  )
+
+  with_dictionary(text, () => {
+    expect run_command("lesson words --by {feature}") == CommandResult { stdout }
+  })
+}
+
+test "a lesson stops at ten pairs, or at any other count" with scenarios {
+  (option, count) = each(
+    ("", 10),
+    ("--count 1", 1),
+    ("--count 011", 11),
+    ("--count +3", 3),
+    ("--count 13", 12),
+    ("--count 99999999999999999999999", 12),
+  )
+
+  text = signs.Handshape.all.map(shape => "{shape.code} | BR | > | {shape.code}.boca.abre\n")
+  with_dictionary(text.join(""), () => {
+    lines = run_command("lesson words {option}").stdout.lines().map(line => copy line)
+    expect lines.size == count
+    expect lines[count - 1].starts_with("{count}. ")
+  })
+}
+
 test "a mistake in another region's entry stops a lesson too" with scenarios {
   stderr = "signs: line 7: expected a movement, but found \"puxa\"\n"
   with_dictionary(regional + "GATO | RJ | > | F.boca.puxa\n", () => {
@@ -238,7 +276,23 @@ test "a dictionary with no contrasting pair has no lesson" with scenarios {
 }
 
 test "a lesson's wrong option exits with 2" with scenarios {
-  option = each("--region XX", "--region sp", "--region=", "--region")
+  option = each(
+    "--region XX",
+    "--region sp",
+    "--region=",
+    "--region",
+    "--by hand",
+    "--by Place",
+    "--count 0",
+    "--count 00",
+    "--count -1",
+    "--count 1.5",
+    "--count 1e3",
+    "--count ten",
+    "--count=",
+    "--count +",
+    "--count -99999999999999999999",
+  )
   with_dictionary(regional, () => {
     refused = run_command("lesson words {option}")
     expect (refused.exit_code, refused.stdout) == (2, "")
