@@ -5,7 +5,7 @@ import ./entries { Entry, Region }
 import ./matches { Match }
 import ./signs { Step }
 
-pub data Request { region: Region, feature: Feature?, count: Int }
+pub data Request { words: List<Text>, region: Region, feature: Feature?, count: Int }
 
 // The region's entries, and the national ones of each word that has none there.
 pub fn class_signs(dictionary: [Entry], region: Region) -> List<Entry> {
@@ -41,7 +41,14 @@ pub fn pick(class: [Entry], request: Request) -> List<Pair> {
 
 fn candidates(class: [Entry], request: Request) -> List<Pair> {
   features = Feature.all.filter(feature => request.feature is none or request.feature == feature)
-  features.flat_map(feature => matches.find(class, feature).filter_map(found => as_pair(found)))
+  pairs =
+    features.flat_map(feature => matches.find(class, feature).filter_map(found => as_pair(found)))
+  if request.words.is_empty() { return pairs }
+
+  named = Set.of(request.words.map(word => entries.word_key(word)))
+  pairs.filter(
+    pair => named.has(class[pair.first].word_key) or named.has(class[pair.second].word_key)
+  )
 }
 
 fn as_pair(found: Match) -> Pair? {

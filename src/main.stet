@@ -29,13 +29,13 @@ claim before file_changes.Snapshot.replace_if_unchanged(seen, _, saved, _) {
 data Options { command: Command }
 
 type Command =
-  | expand(file: cli.File)          // show each entry's steps for both hands
-  | swap(file: cli.File)            // print the dictionary with each dominant hand swapped
-  | duplicates(file: cli.File)      // list the entries that have the same sign
-  | pairs(file: cli.File)           // list the entries that differ in just one feature
-  | lesson(file: cli.File, Lesson)  // pick contrasting pairs for a class
-  | check(file: cli.File)           // compare the expansions with the old Python reader's
-  | write(file: cli.File, Write)    // print the dictionary with its expansions, by the old writer
+  | expand(file: cli.File)  // show each entry's steps for both hands
+  | swap(file: cli.File)  // print the dictionary with each dominant hand swapped
+  | duplicates(file: cli.File)  // list the entries that have the same sign
+  | pairs(file: cli.File)  // list the entries that differ in just one feature
+  | lesson(file: cli.File, word: List<Text>, Lesson)  // pick contrasting pairs for a class
+  | check(file: cli.File)  // compare the expansions with the old Python reader's
+  | write(file: cli.File, Write)  // print the dictionary with its expansions, by the old writer
 
 data Lesson {
   region: Region = :br,                // the class's region
@@ -43,8 +43,8 @@ data Lesson {
   count: Count = Count { pairs: 10 },  // how many pairs to pick
 }
 
-fn Lesson.request(self) -> Request {
-  Request { region: @region, feature: @by, count: @count.pairs }
+fn Lesson.request(self, words: [Text]) -> Request {
+  Request { words, region: @region, feature: @by, count: @count.pairs }
 }
 
 // A whole number of at least 1, however long.
@@ -158,7 +158,7 @@ fn run(command: Command) -> Text {
     :swap(file) => swap.dictionary_text(read_text(file.path()))
     :duplicates(file) => report.duplicates(read_entries(file))
     :pairs(file) => report.near_matches(read_entries(file))
-    :lesson(file, lesson) => report.lesson(read_entries(file), lesson.request())
+    :lesson(file, words, lesson) => report.lesson(read_entries(file), lesson.request(words))
     :check(file) => report.agreement(crosscheck.read(read_text(file.path())))
     :write(file, write) if write.in_place => {
       write_in_place(file.path(), write.shorthand)

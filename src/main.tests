@@ -261,6 +261,54 @@ test "a lesson stops at ten pairs, or at any other count" with scenarios {
   })
 }
 
+test "each named word that's in no pair is listed once, as it was first named" with scenarios {
+  stdout = """
+    1. DESCULPA (BR, line 1) and BOBO (SP, line 6), by movement: toque vs torce
+    left out: medo
+    no sign in SP: Azar
+
+    """
+  with_dictionary(regional, () => {
+    expect run_command("lesson words medo Azar BOBO MEDO azar --region SP --count 1")
+      == CommandResult { stdout }
+  })
+}
+
+test "so are those of a lesson with no pairs" with scenarios {
+  text = """
+    VERDE | BR | > | V.queixo.frente
+    verde | BR | > | V.queixo.torce
+    TRISTE | SP | > | Y.queixo.frente
+
+    """
+  stdout = "no pairs\nleft out: VERDE\nno sign in BR: TRISTE\n"
+  with_dictionary(text, () => {
+    expect run_command("lesson words VERDE TRISTE") == CommandResult { stdout }
+  })
+}
+
+test "each pair has a named word, however its case and apostrophe were typed" with scenarios {
+  text = """
+    BICICLETA | BR | > | ~ S.neutro>.frente *2
+    TRABALHAR | BR | > | ~ L.neutro>.frente *2
+    ESCADA | BR | > | ~ S.neutro>.cima *2
+    CAIXA-D'ÁGUA | BR | > | B.neutro.frente / C.neutro
+    TANQUE | BR | > | B.neutro.baixo & C.neutro.abre
+    SIM | BR | > | S.neutro.cima
+    NÃO | BR | > | S.neutro.torce
+
+    """
+  stdout = """
+    1. BICICLETA (BR, line 1) and ESCADA (BR, line 3), by movement: frente vs cima
+    2. CAIXA-D'ÁGUA (BR, line 4) and TANQUE (BR, line 5), by movement: frente vs baixo, parado vs abre
+
+    """
+  with_dictionary(text, () => {
+    expect run_command("lesson words caixa-d’água bicicleta --by movement")
+      == CommandResult { stdout }
+  })
+}
+
 test "a mistake in another region's entry stops a lesson too" with scenarios {
   stderr = "signs: line 7: expected a movement, but found \"puxa\"\n"
   with_dictionary(regional + "GATO | RJ | > | F.boca.puxa\n", () => {

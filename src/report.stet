@@ -2,7 +2,7 @@
 import unicode
 import ./changes
 import ./compare { Feature, Relation }
-import ./entries { Entry }
+import ./entries { Entry, word_key }
 import ./lessons { Pair, Request }
 import ./matches { Match }
 import ./signs
@@ -67,7 +67,7 @@ pub fn lesson(entries: [Entry], request: Request) -> Text {
   var text = if pairs.is_empty() { "no pairs\n" } else { "" }
   for index, pair in pairs { text.add("{index + 1}. {pair_line(class, pair)}") }
 
-  text
+  text + missing_words(class, pairs, request)
 }
 
 fn pair_line(class: [Entry], pair: Pair) -> Text {
@@ -75,6 +75,25 @@ fn pair_line(class: [Entry], pair: Pair) -> Text {
   b = class[pair.second]
   differences = changes.between(a, b, pair.feature).map(change => change.text())
   "{label(a)} and {label(b)}, by {pair.feature.name}: {differences.join(", ")}\n"
+}
+
+// A line for each named word that's in no pair, in its first spelling.
+fn missing_words(class: [Entry], pairs: [Pair], request: Request) -> Text {
+  known = Set.of(class.map(entry => entry.word_key))
+  var text = "", mentioned = Set<Text>()
+  for pair in pairs {
+    mentioned.add(class[pair.first].word_key)
+    mentioned.add(class[pair.second].word_key)
+  }
+
+  for word in request.words {
+    key = word_key(word)
+    if not mentioned.add(key) { continue }
+    reason = if known.has(key) { "left out" } else { "no sign in {request.region.code}" }
+    text.add("{reason}: {word}\n")
+  }
+
+  text
 }
 
 pub fn agreement(entries: [Entry]) -> Text {
