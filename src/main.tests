@@ -309,6 +309,52 @@ test "each pair has a named word, however its case and apostrophe were typed" wi
   })
 }
 
+test "a lesson warns of a sign's other meanings, and uses no word up by that" with scenarios {
+  text = """
+    APRENDER | BR | > | C.testa.fecha
+    SÁBADO | BR | > | C.boca.fecha
+    LARANJA | BR | > | C.boca.fecha & -
+    laranja | BR | < | C.boca.fecha
+    OUVIR | BR | > | C.orelha>.fecha
+    AULA | BR | > | C.testa.fecha
+    SÁBADO | BR | > | S.barriga.torce
+    FOME | BR | > | B.barriga.torce
+    LARANJA | BR | > | O.barriga.torce
+    DOMINGO | RJ | > | C.boca.fecha
+
+    """
+  stdout = """
+    1. APRENDER (BR, line 1) and SÁBADO (BR, line 2), by place: testa vs boca
+       same sign as APRENDER: AULA (BR, line 6)
+       same sign as SÁBADO: LARANJA (BR, line 3)
+    2. FOME (BR, line 8) and LARANJA (BR, line 9), by handshape: B vs O
+
+    """
+  with_dictionary(text, () => {
+    expect run_command("lesson words") == CommandResult { stdout }
+  })
+}
+
+test "a warning may name the pair's other word, but no sign that the class has replaced"
+    with scenarios {
+  text = """
+    TRÊS | BR | > | A.olho>.abre
+    UM | BR | > | A.olho>.abre
+    DOIS | BR | > | B.olho>.abre
+    Dois | BR | < | A.olho<.abre
+    TRÊS | SP | > | C.boca.fecha
+
+    """
+  stdout = """
+    1. UM (BR, line 2) and DOIS (BR, line 3), by handshape: A vs B
+       same sign as UM: Dois (BR, line 4)
+
+    """
+  with_dictionary(text, () => {
+    expect run_command("lesson words --region SP") == CommandResult { stdout }
+  })
+}
+
 test "a mistake in another region's entry stops a lesson too" with scenarios {
   stderr = "signs: line 7: expected a movement, but found \"puxa\"\n"
   with_dictionary(regional + "GATO | RJ | > | F.boca.puxa\n", () => {

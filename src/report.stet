@@ -5,7 +5,7 @@ import ./compare { Feature, Relation }
 import ./entries { Entry, word_key }
 import ./lessons { Pair, Request }
 import ./matches { Match }
-import ./signs
+import ./signs { Step }
 
 // The region is always shown, so that one variant can't be taken for another.
 fn label(entry: Entry) -> Text { "{entry.word} ({entry.region.code}, line {entry.line})" }
@@ -65,7 +65,12 @@ pub fn lesson(entries: [Entry], request: Request) -> Text {
   class = lessons.class_signs(entries, request.region)
   pairs = lessons.pick(class, request)
   var text = if pairs.is_empty() { "no pairs\n" } else { "" }
-  for index, pair in pairs { text.add("{index + 1}. {pair_line(class, pair)}") }
+  meanings = class.group_by(entry => entry.sign())
+  for index, pair in pairs {
+    text.add("{index + 1}. {pair_line(class, pair)}")
+    text.add(warnings(class[pair.first], meanings))
+    text.add(warnings(class[pair.second], meanings))
+  }
 
   text + missing_words(class, pairs, request)
 }
@@ -75,6 +80,17 @@ fn pair_line(class: [Entry], pair: Pair) -> Text {
   b = class[pair.second]
   differences = changes.between(a, b, pair.feature).map(change => change.text())
   "{label(a)} and {label(b)}, by {pair.feature.name}: {differences.join(", ")}\n"
+}
+
+// A line for each other word that has this entry's sign, with the first entry that says so.
+fn warnings(entry: Entry, meanings: Map<List<Step>, List<Entry>>) -> Text {
+  same_sign = meanings.get(entry.sign()) else panic("a pair's entries are the class's")
+  var text = "", mentioned = Set.of([entry.word_key])
+  for other in same_sign {
+    if mentioned.add(other.word_key) { text.add("   same sign as {entry.word}: {label(other)}\n") }
+  }
+
+  text
 }
 
 // A line for each named word that's in no pair, in its first spelling.
