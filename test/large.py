@@ -1,7 +1,7 @@
 #!/usr/bin/env python3
 """Runs every command of the built program on a dictionary as large as a printed one.
 
-The matches are compared with a model that has only the old reader's steps to go on.
+The matches and lessons are compared with a model that has only the old reader's steps to go on.
 An argument sets another number of entries, for timing.
 """
 import collections
@@ -17,9 +17,10 @@ sys.dont_write_bytecode = True
 sys.path.insert(0, str(pathlib.Path(__file__).resolve().parent.parent / "legacy"))
 
 import libras
+import model
+from model import FEATURES, compared_poses
 
 SIZE = int(sys.argv[1]) if len(sys.argv) > 1 else 15_000
-FEATURES = ["handshape", "place", "movement"]
 rng = random.Random(1)
 
 
@@ -47,15 +48,6 @@ def run(*arguments):
     output = subprocess.run([os.environ["PROGRAM"], *arguments], check=True, stdout=subprocess.PIPE).stdout
     print(f"{' '.join(arguments)}: {time.monotonic() - start:.2f} s")
     return output.decode()
-
-
-def compared_poses(entry):
-    """The dominant hand comes first, and only an unmarked left-handed entry is mirrored."""
-    if entry["hand"] in (">", ">!"):
-        return [hand for step in entry["steps"] for hand in step]
-    if entry["hand"] == "<!":
-        return [hand for step in entry["steps"] for hand in reversed(step)]
-    return [hand and libras.mirror(hand) for step in entry["steps"] for hand in reversed(step)]
 
 
 def expected_matches(entries):
@@ -105,7 +97,22 @@ for before, after in zip(text.splitlines(), pathlib.Path("swapped.txt").read_tex
     assert after == start.translate(str.maketrans("<>", "><")) + mark + steps
 assert run("duplicates", "swapped.txt") + run("pairs", "swapped.txt") == matches
 
+lessons = [
+    (model.lesson_arguments(**request), model.lesson(text, **request))
+    for request in [{}, {"region": "SP", "count": SIZE}, {"words": ["palavra 7", "PALAVRA 70", "NADA"], "by": "place"}]
+]
+
+
+def check_lessons(name):
+    for arguments, expected in lessons:
+        assert run("lesson", name, *arguments) == expected
+
+
+check_lessons("large.txt")
+check_lessons("swapped.txt")
+
 expansions = run("expand", "large.txt")
 for options in [[], ["--shorthand"]]:
     run("write", "large.txt", "--in-place", *options)
     assert run("expand", "large.txt") == expansions
+    check_lessons("large.txt")

@@ -40,7 +40,10 @@ expect_text err 'no such file or folder'
 if [ -w /dev/full ]; then
   expect_exit 3 sh -c '"$PROGRAM" write dictionary.txt > /dev/full'
   expect_text err 'the output is incomplete'
+  expect_exit 3 sh -c '"$PROGRAM" lesson dictionary.txt > /dev/full'
+  expect_text err 'the output is incomplete'
 fi
 
 expect_exit 0 "$PROGRAM" --help
 expect_text out usage
+expect_text out 'lesson FILE [WORD...]'

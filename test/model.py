@@ -1,0 +1,83 @@
+"""Slow models for the scripts here, which have only the old reader's entries to go on."""
+import collections
+import itertools
+import pathlib
+import sys
+
+sys.path.insert(0, str(pathlib.Path(__file__).resolve().parent.parent / "legacy"))
+
+import libras
+
+FEATURES = ["handshape", "place", "movement"]
+
+
+def compared_poses(entry):
+    """The dominant hand comes first, and only an unmarked left-handed entry is mirrored."""
+    if entry["hand"] in (">", ">!"):
+        return [hand for step in entry["steps"] for hand in step]
+    if entry["hand"] == "<!":
+        return [hand for step in entry["steps"] for hand in reversed(step)]
+    return [hand and libras.mirror(hand) for step in entry["steps"] for hand in reversed(step)]
+
+
+def label(entry):
+    return "{word} ({region}, line {line})".format(**entry)
+
+
+def contrasting_pairs(signs):
+    """Yields each pair with its feature's position in a pose."""
+    for at in range(3):
+        groups = collections.defaultdict(list)
+        for entry in signs:
+            groups[tuple(pose and pose[:at] + pose[at + 1:] for pose in entry["sign"])].append(entry)
+        for group in groups.values():
+            for a, b in itertools.combinations(group, 2):
+                if a["key"] != b["key"] and a["sign"] != b["sign"]:
+                    yield a, b, at
+
+
+def changes(a, b, at):
+    found = []
+    for x, y in zip(a["sign"], b["sign"]):
+        if x != y and (x[at], y[at]) not in found and libras.mirror((x[at], y[at])) not in found:
+            found.append((x[at], y[at]))
+    return [f"{x} vs {y}" for x, y in found]
+
+
+def lesson(text, words=(), region="BR", by=None, count=10):
+    """What `lesson` prints, if the spellings of one word differ only in case."""
+    entries = [dict(e, key=e["word"].lower(), sign=tuple(compared_poses(e))) for e in libras.read(text)]
+    local = {e["key"] for e in entries if e["region"] == region}
+    signs = [e for e in entries if e["region"] == region or (e["region"] == "BR" and e["key"] not in local)]
+    named = [word.lower() for word in words]
+    candidates = [
+        (a, b, FEATURES[at], changes(a, b, at))
+        for a, b, at in contrasting_pairs(signs)
+        if by in (None, FEATURES[at]) and (not named or a["key"] in named or b["key"] in named)
+    ]
+    candidates.sort(key=lambda pair: (len(pair[3]), len(pair[0]["steps"]), pair[0]["line"], pair[1]["line"]))
+
+    lines, used, taken = [], set(), 0
+    for a, b, feature, differences in candidates:
+        needed = {a["key"], b["key"], a["sign"], b["sign"]}
+        if taken == count or needed & used:
+            continue
+        used |= needed
+        taken += 1
+        lines.append(f"{taken}. {label(a)} and {label(b)}, by {feature}: {', '.join(differences)}")
+        for entry in a, b:
+            others = [e for e in signs if e["sign"] == entry["sign"] and e["key"] != entry["key"]]
+            for at, other in enumerate(others):
+                if all(before["key"] != other["key"] for before in others[:at]):
+                    lines.append(f"   same sign as {entry['word']}: {label(other)}")
+
+    lines = lines or ["no pairs"]
+    for at, word in enumerate(words):
+        if named[at] not in used and named[at] not in named[:at]:
+            has_sign = any(e["key"] == named[at] for e in signs)
+            lines.append(f"left out: {word}" if has_sign else f"no sign in {region}: {word}")
+    return "".join(line + "\n" for line in lines)
+
+
+def lesson_arguments(words=(), **options):
+    return [*words, *(f"--{name}={value}" for name, value in options.items())]
