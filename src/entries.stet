@@ -95,8 +95,19 @@ pub fn Entry.compared_step(self, at: Size) -> Step {
   Step { dominant: step.dominant?.mirror_image(), other: step.other?.mirror_image() }
 }
 
-// Entries have the same sign just when these are equal.
-pub fn Entry.sign(self) -> List<Step> { List.filled_by(@steps.size, at => @compared_step(at)) }
+// The same word and sign, with the steps that are compared. Such entries have the same sign just
+// when their steps are equal.
+pub fn Entry.right_handed(self) -> Entry {
+  Entry {
+    line: @line,
+    word: @word,
+    word_key: @word_key,
+    region: @region,
+    dominant: :right,
+    is_marked: false,
+    steps: List.filled_by(@steps.size, at => @compared_step(at)),
+  }
+}
 
 pub data Hands { right: Pose?, left: Pose? }
 

@@ -7,13 +7,17 @@ import ./signs { Step }
 
 pub data Request { words: List<Text>, region: Region, feature: Feature?, count: Int }
 
-// The region's entries, and the national ones of each word that has none there.
+// The region's entries, and the national ones of each word that has none there. They're made
+// right-handed, so that nothing in a lesson can depend on which hand they were recorded with.
 pub fn class_signs(dictionary: [Entry], region: Region) -> List<Entry> {
   local_words =
     Set.of(dictionary.filter(entry => entry.region == region).map(entry => entry.word_key))
-  dictionary.filter(
-    entry => entry.region == region or (entry.region == :br and not local_words.has(entry.word_key))
-  )
+  dictionary
+    .filter(
+      entry => entry.region == region
+        or (entry.region == :br and not local_words.has(entry.word_key))
+    )
+    .map(entry => entry.right_handed())
 }
 
 // Two of the class's signs, by their positions.
@@ -21,19 +25,21 @@ pub data Pair { first: Size, second: Size, feature: Feature }
 
 // Takes the easiest pairs first, and each word and sign only once.
 pub fn pick(class: [Entry], request: Request) -> List<Pair> {
+  require class.all(entry => entry.dominant == :right)
+
   var taken = List<Pair>(), used_words = Set<Text>(), used_signs = Set<List<Step>>()
   for pair in candidates(class, request).sorted_by(pair => rank(class, pair)) {
     if taken.size >= request.count { break }
     a = class[pair.first]
     b = class[pair.second]
     if used_words.has(a.word_key) or used_words.has(b.word_key) { continue }
-    if used_signs.has(a.sign()) or used_signs.has(b.sign()) { continue }
+    if used_signs.has(a.steps) or used_signs.has(b.steps) { continue }
 
     taken.push(pair)
     used_words.add(a.word_key)
     used_words.add(b.word_key)
-    used_signs.add(a.sign())
-    used_signs.add(b.sign())
+    used_signs.add(a.steps)
+    used_signs.add(b.steps)
   }
 
   taken

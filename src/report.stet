@@ -65,7 +65,7 @@ pub fn lesson(entries: [Entry], request: Request) -> Text {
   class = lessons.class_signs(entries, request.region)
   pairs = lessons.pick(class, request)
   var text = if pairs.is_empty() { "no pairs\n" } else { "" }
-  meanings = class.group_by(entry => entry.sign())
+  meanings = class.group_by(entry => entry.steps)
   for index, pair in pairs {
     text.add("{index + 1}. {pair_line(class, pair)}")
     text.add(warnings(class[pair.first], meanings))
@@ -84,7 +84,7 @@ fn pair_line(class: [Entry], pair: Pair) -> Text {
 
 // A line for each other word that has this entry's sign, with the first entry that says so.
 fn warnings(entry: Entry, meanings: Map<List<Step>, List<Entry>>) -> Text {
-  same_sign = meanings.get(entry.sign()) else panic("a pair's entries are the class's")
+  same_sign = meanings.get(entry.steps) else panic("a pair's entries are the class's")
   var text = "", mentioned = Set.of([entry.word_key])
   for other in same_sign {
     if mentioned.add(other.word_key) { text.add("   same sign as {entry.word}: {label(other)}\n") }
