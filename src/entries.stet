@@ -98,6 +98,11 @@ pub fn Entry.compared_step(self, at: Size) -> Step {
 // The same word and sign, with the steps that are compared. Such entries have the same sign just
 // when their steps are equal.
 pub fn Entry.right_handed(self) -> Entry {
+  claim result.line == @line and result.word == @word and result.word_key == @word_key
+  claim result.region == @region and result.dominant == :right and not result.is_marked
+  claim result.steps.size == @steps.size
+  claim every at in 0..@steps.size { result.steps[at] == @compared_step(at) }
+
   Entry {
     line: @line,
     word: @word,

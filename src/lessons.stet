@@ -1,6 +1,6 @@
 // Picks a lesson of contrasting pairs for one region's class.
 import ./changes
-import ./compare { Feature }
+import ./compare { Feature, is_same_sign, relation }
 import ./entries { Entry, Region }
 import ./matches { Match }
 import ./signs { Step }
@@ -10,14 +10,37 @@ pub data Request { words: List<Text>, region: Region, feature: Feature?, count: 
 // The region's entries, and the national ones of each word that has none there. They're made
 // right-handed, so that nothing in a lesson can depend on which hand they were recorded with.
 pub fn class_signs(dictionary: [Entry], region: Region) -> List<Entry> {
-  local_words =
-    Set.of(dictionary.filter(entry => entry.region == region).map(entry => entry.word_key))
-  dictionary
-    .filter(
-      entry => entry.region == region
-        or (entry.region == :br and not local_words.has(entry.word_key))
-    )
+  claim every sign in result { sign.dominant == :right }
+  claim result == dictionary
+    .filter(entry => is_used_in(dictionary, region, entry))
     .map(entry => entry.right_handed())
+
+  local_words = words_of(dictionary, region)
+  used = dictionary.filter(
+    entry => entry.region == region or (entry.region == :br and not local_words.has(entry.word_key))
+  )
+
+  prove used == dictionary.filter(entry => is_used_in(dictionary, region, entry))
+  used.map(entry => entry.right_handed())
+}
+
+fn words_of(dictionary: [Entry], region: Region) -> Set<Text> {
+  claim every key: Text {
+    result.has(key) == any entry in dictionary { entry.region == region and entry.word_key == key }
+  }
+
+  Set.of(dictionary.filter(entry => entry.region == region).map(entry => entry.word_key))
+}
+
+// So what's claimed of the class's signs holds of the entries that they were made from.
+pub proof fn right_handed_entries_compare_alike(a: Entry, b: Entry) {
+  claim is_same_sign(a.right_handed(), b.right_handed()) == is_same_sign(a, b)
+  claim relation(a.right_handed(), b.right_handed()) == relation(a, b)
+
+  prove every feature: Feature {
+    compare.differs_only_in(a.right_handed(), b.right_handed(), feature)
+      == compare.differs_only_in(a, b, feature)
+  }
 }
 
 // Two of the class's signs, by their positions.
@@ -25,15 +48,59 @@ pub data Pair { first: Size, second: Size, feature: Feature }
 
 // Takes the easiest pairs first, and each word and sign only once.
 pub fn pick(class: [Entry], request: Request) -> List<Pair> {
-  require class.all(entry => entry.dominant == :right)
+  proved require every entry in class { entry.dominant == :right }
+  claim every pair in result { is_candidate(class, request, pair) }
+  claim are_unrepeated(class, result)
+
+  // A lesson is never too long, and is short only if no candidate could be added.
+  claim result.size <= max(request.count, 0)
+  claim every pair: Pair {
+    if result.size < request.count and is_candidate(class, request, pair) {
+      any other in result { share_word_or_sign(class, other, pair) }
+    }
+  }
+
+  take_unused(class, easiest_first(class, candidates(class, request)), request.count)
+}
+
+fn take_unused(class: [Entry], ordered: [Pair], count: Int) -> List<Pair> {
+  proved require every entry in class { entry.dominant == :right }
+  proved require every pair in ordered { pair.first < pair.second < class.size }
+  claim every pair in result { ordered.has(pair) }
+  claim are_unrepeated(class, result)
+  claim result.size <= max(count, 0)
+  claim if result.size < count {
+    every pair in ordered {
+      any other in result { share_word_or_sign(class, other, pair) }
+    }
+  }
 
   var taken = List<Pair>(), used_words = Set<Text>(), used_signs = Set<List<Step>>()
-  for pair in candidates(class, request).sorted_by(pair => rank(class, pair)) {
-    if taken.size >= request.count { break }
+  for at, pair in ordered {
+    invariant taken.size <= max(count, 0)
+    invariant every each in taken { ordered.has(each) }
+    invariant every word: Text {
+      used_words.has(word) == any each in taken { has_word(class, each, word) }
+    }
+
+    invariant every steps: List<Step> {
+      used_signs.has(steps) == any each in taken { has_steps(class, each, steps) }
+    }
+
+    invariant are_unrepeated(class, taken)
+    invariant every done in 0..at {
+      any other in taken { share_word_or_sign(class, other, ordered[done]) }
+    }
+
+    if taken.size >= count { break }
     a = class[pair.first]
     b = class[pair.second]
     if used_words.has(a.word_key) or used_words.has(b.word_key) { continue }
     if used_signs.has(a.steps) or used_signs.has(b.steps) { continue }
+
+    prove every other in taken { not share_word_or_sign(class, other, pair) } by {
+      shares_by_steps(class, other, pair)
+    }
 
     taken.push(pair)
     used_words.add(a.word_key)
@@ -46,15 +113,39 @@ pub fn pick(class: [Entry], request: Request) -> List<Pair> {
 }
 
 fn candidates(class: [Entry], request: Request) -> List<Pair> {
-  features = Feature.all.filter(feature => request.feature is none or request.feature == feature)
-  pairs =
-    features.flat_map(feature => matches.find(class, feature).filter_map(found => as_pair(found)))
-  if request.words.is_empty() { return pairs }
+  claim every pair in result { is_candidate(class, request, pair) }
+  claim every pair: Pair {
+    if is_candidate(class, request, pair) { result.has(pair) }
+  }
 
-  named = Set.of(request.words.map(word => entries.word_key(word)))
+  pairs = match request.feature {
+    some(feature) => contrasts(class, feature)
+    none => contrasts(class, :handshape) + contrasts(class, :place) + contrasts(class, :movement)
+  }
+
+  if request.words.is_empty() { pairs } else { with_named_word(class, pairs, request.words) }
+}
+
+fn with_named_word(class: [Entry], pairs: [Pair], words: [Text]) -> List<Pair> {
+  proved require every pair in pairs { pair.first < pair.second < class.size }
+  claim every pair in result { pairs.has(pair) and is_named(class, pair, words) }
+  claim every pair in pairs {
+    if is_named(class, pair, words) { result.has(pair) }
+  }
+
+  named = Set.of(words.map(word => entries.word_key(word)))
   pairs.filter(
     pair => named.has(class[pair.first].word_key) or named.has(class[pair.second].word_key)
   )
+}
+
+fn contrasts(class: [Entry], feature: Feature) -> List<Pair> {
+  claim every pair in result { is_contrast(class, pair) and pair.feature == feature }
+  claim every pair: Pair {
+    if is_contrast(class, pair) and pair.feature == feature { result.has(pair) }
+  }
+
+  matches.find(class, feature).filter_map(found => as_pair(found))
 }
 
 fn as_pair(found: Match) -> Pair? {
@@ -62,8 +153,81 @@ fn as_pair(found: Match) -> Pair? {
   Pair { first: found.first, second: found.second, feature }
 }
 
+fn easiest_first(class: [Entry], pairs: [Pair]) -> List<Pair> {
+  proved require every pair in pairs { is_contrast(class, pair) }
+  claim every pair in result { pairs.has(pair) }
+  claim every pair in pairs { result.has(pair) }
+
+  var ranked = pairs.map(pair => (rank(class, pair), pair))
+  ranked.sort_by(each => each.0)
+  ranked.map(each => each.1)
+}
+
 fn rank(class: [Entry], pair: Pair) -> (Int, Int, Int, Int) {
+  proved require is_contrast(class, pair)
+
   a = class[pair.first]
   b = class[pair.second]
   (changes.between(a, b, pair.feature).size, a.steps.size, a.line, b.line)
+}
+
+spec fn is_used_in(dictionary: [Entry], region: Region, entry: Entry) -> Bool {
+  if entry.region == region { return true }
+  entry.region == :br
+    and every other in dictionary { other.region != region or other.word_key != entry.word_key }
+}
+
+pub spec fn is_contrast(class: [Entry], pair: Pair) -> Bool {
+  pair.first < pair.second < class.size
+    and relation(class[pair.first], class[pair.second]) == :contrast(pair.feature)
+}
+
+spec fn is_candidate(class: [Entry], request: Request, pair: Pair) -> Bool {
+  is_contrast(class, pair)
+    and (request.feature is none or request.feature == pair.feature)
+    and (request.words.size == 0 or is_named(class, pair, request.words))
+}
+
+spec fn is_named(class: [Entry], pair: Pair, words: [Text]) -> Bool {
+  any word in words { has_word(class, pair, entries.word_key(word)) }
+}
+
+spec fn are_unrepeated(class: [Entry], pairs: [Pair]) -> Bool {
+  every later in 0..pairs.size {
+    every earlier in 0..later { not share_word_or_sign(class, pairs[earlier], pairs[later]) }
+  }
+}
+
+spec fn share_word_or_sign(class: [Entry], a: Pair, b: Pair) -> Bool {
+  a.first < a.second < class.size
+    and b.first < b.second < class.size
+    and (repeats(class, a, class[b.first]) or repeats(class, a, class[b.second]))
+}
+
+spec fn repeats(class: [Entry], pair: Pair, entry: Entry) -> Bool {
+  require pair.first < pair.second < class.size
+
+  has_word(class, pair, entry.word_key)
+    or is_same_sign(class[pair.first], entry)
+    or is_same_sign(class[pair.second], entry)
+}
+
+spec fn has_word(class: [Entry], pair: Pair, key: Text) -> Bool {
+  pair.first < pair.second < class.size
+    and (class[pair.first].word_key == key or class[pair.second].word_key == key)
+}
+
+spec fn has_steps(class: [Entry], pair: Pair, steps: [Step]) -> Bool {
+  pair.first < pair.second < class.size
+    and (class[pair.first].steps == steps or class[pair.second].steps == steps)
+}
+
+proof fn shares_by_steps(class: [Entry], a: Pair, b: Pair) {
+  require every entry in class { entry.dominant == :right }
+  require a.first < a.second < class.size, b.first < b.second < class.size
+  claim share_word_or_sign(class, a, b)
+    == (has_word(class, a, class[b.first].word_key)
+      or has_word(class, a, class[b.second].word_key)
+      or has_steps(class, a, class[b.first].steps)
+      or has_steps(class, a, class[b.second].steps))
 }

@@ -140,7 +140,7 @@ fn run(command: Command) -> Text {
     }
   }
 
-  // `duplicates` and `pairs` search all of the file's entries.
+  // `duplicates`, `pairs` and `lesson` search all of the file's entries.
   claim if succeeds and command is :duplicates(file) {
     any read_text(path) returned text {
       path == file.path() and result == report.duplicates(dictionary.read(text))
@@ -150,6 +150,12 @@ fn run(command: Command) -> Text {
   claim if succeeds and command is :pairs(file) {
     any read_text(path) returned text {
       path == file.path() and result == report.near_matches(dictionary.read(text))
+    }
+  }
+
+  claim if succeeds and command is :lesson(file, words, lesson) {
+    any read_text(path) returned text {
+      path == file.path() and result == report.lesson(dictionary.read(text), lesson.request(words))
     }
   }
 

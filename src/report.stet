@@ -62,24 +62,43 @@ fn heading(relation: Relation) -> Text {
 }
 
 pub fn lesson(entries: [Entry], request: Request) -> Text {
-  class = lessons.class_signs(entries, request.region)
-  pairs = lessons.pick(class, request)
-  var text = if pairs.is_empty() { "no pairs\n" } else { "" }
-  meanings = class.group_by(entry => entry.steps)
-  for index, pair in pairs {
-    text.add("{index + 1}. {pair_line(class, pair)}")
-    text.add(warnings(class[pair.first], meanings))
-    text.add(warnings(class[pair.second], meanings))
-  }
-
-  text + missing_words(class, pairs, request)
+  class_lesson(lessons.class_signs(entries, request.region), request)
 }
 
-fn pair_line(class: [Entry], pair: Pair) -> Text {
+fn class_lesson(class: [Entry], request: Request) -> Text {
+  proved require every entry in class { entry.dominant == :right }
+  claim every index, pair in lessons.pick(class, request) {
+    result.contains(pair_line(class, index, pair))
+  }
+
+  pairs = lessons.pick(class, request)
+  picked = if pairs.is_empty() { "no pairs\n" } else { pair_lines(class, pairs) }
+  picked + missing_words(class, pairs, request)
+}
+
+fn pair_lines(class: [Entry], pairs: [Pair]) -> Text {
+  proved require every pair in pairs { lessons.is_contrast(class, pair) }
+  claim every index, pair in pairs { result.contains(pair_line(class, index, pair)) }
+
+  meanings = class.group_by(entry => entry.steps)
+  var text = ""
+  for index, pair in pairs {
+    invariant every done in 0..index { text.contains(pair_line(class, done, pairs[done])) }
+
+    text.add(pair_line(class, index, pair))
+    text.add(warnings(class[pair.first], meanings) + warnings(class[pair.second], meanings))
+  }
+
+  text
+}
+
+fn pair_line(class: [Entry], index: Size, pair: Pair) -> Text {
+  proved require lessons.is_contrast(class, pair)
+
   a = class[pair.first]
   b = class[pair.second]
   differences = changes.between(a, b, pair.feature).map(change => change.text())
-  "{label(a)} and {label(b)}, by {pair.feature.name}: {differences.join(", ")}\n"
+  "{index + 1}. {label(a)} and {label(b)}, by {pair.feature.name}: {differences.join(", ")}\n"
 }
 
 // A line for each other word that has this entry's sign, with the first entry that says so.
@@ -95,6 +114,8 @@ fn warnings(entry: Entry, meanings: Map<List<Step>, List<Entry>>) -> Text {
 
 // A line for each named word that's in no pair, in its first spelling.
 fn missing_words(class: [Entry], pairs: [Pair], request: Request) -> Text {
+  proved require every pair in pairs { pair.first < pair.second < class.size }
+
   known = Set.of(class.map(entry => entry.word_key))
   var text = "", mentioned = Set<Text>()
   for pair in pairs {
