@@ -171,7 +171,7 @@ fn rank(class: [Entry], pair: Pair) -> (Int, Int, Int, Int) {
   (changes.between(a, b, pair.feature).size, a.steps.size, a.line, b.line)
 }
 
-spec fn is_used_in(dictionary: [Entry], region: Region, entry: Entry) -> Bool {
+pub spec fn is_used_in(dictionary: [Entry], region: Region, entry: Entry) -> Bool {
   if entry.region == region { return true }
   entry.region == :br
     and every other in dictionary { other.region != region or other.word_key != entry.word_key }

@@ -7,8 +7,10 @@ part proofs/swap, proofs/fields, proofs/mirror
 
 import ./compare { relation }
 import ./dictionary
-import ./entries { Entry }
+import ./entries { Entry, Region }
 import ./grammar { blanks }
+import ./lessons { Request }
+import ./report
 import ./shorthand { Form, Phrase }
 import ./signs { Handshape, Place, Pose, Step }
 import ./spelling
@@ -126,6 +128,20 @@ pub proof fn a_swap_changes_no_relation(text: Str, found: [Entry], swapped: [Ent
   } by {
     relates_alike(found[first], found[second], swapped[first], swapped[second])
   }
+}
+
+pub proof fn a_swap_changes_no_lesson(
+  text: Str,
+  found: [Entry],
+  swapped: [Entry],
+  request: Request,
+) {
+  require dictionary.read(text) succeeds, found == dictionary.read(text)
+  require swapped == dictionary.read(dictionary_text(text))
+  claim report.lesson(swapped, request) == report.lesson(found, request)
+
+  a_swap_changes_no_relation(text, found, swapped)
+  gives_same_class(found, swapped, request.region)
 }
 
 spec fn is_compared_alike(a: Entry, b: Entry) -> Bool {

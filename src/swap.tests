@@ -1,6 +1,5 @@
 import ./crosscheck
 import ./generated { Sample }
-import ./report
 import ./signs { Side }
 
 test "a swap keeps the shorthand, the layout and the comments" {
