@@ -62,6 +62,11 @@ fn heading(relation: Relation) -> Text {
 }
 
 pub fn lesson(entries: [Entry], request: Request) -> Text {
+  spec class = lessons.class_signs(entries, request.region)
+  claim every index, pair in lessons.pick(class, request) {
+    result.contains(pair_line(class, index, pair))
+  }
+
   class_lesson(lessons.class_signs(entries, request.region), request)
 }
 
