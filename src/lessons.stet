@@ -19,8 +19,6 @@ pub fn class_signs(dictionary: [Entry], region: Region) -> List<Entry> {
   used = dictionary.filter(
     entry => entry.region == region or (entry.region == :br and not local_words.has(entry.word_key))
   )
-
-  prove used == dictionary.filter(entry => is_used_in(dictionary, region, entry))
   used.map(entry => entry.right_handed())
 }
 
@@ -77,19 +75,17 @@ fn take_unused(class: [Entry], ordered: [Pair], count: Int) -> List<Pair> {
 
   var taken = List<Pair>(), used_words = Set<Text>(), used_signs = Set<List<Step>>()
   for at, pair in ordered {
-    invariant taken.size <= max(count, 0)
-    invariant every each in taken { ordered.has(each) }
+    // Each pair so far was either taken, or lost a word or a sign to one that was.
+    invariant every done in 0..at {
+      any other in taken { share_word_or_sign(class, other, ordered[done]) }
+    }
+
     invariant every word: Text {
       used_words.has(word) == any each in taken { has_word(class, each, word) }
     }
 
     invariant every steps: List<Step> {
       used_signs.has(steps) == any each in taken { has_steps(class, each, steps) }
-    }
-
-    invariant are_unrepeated(class, taken)
-    invariant every done in 0..at {
-      any other in taken { share_word_or_sign(class, other, ordered[done]) }
     }
 
     if taken.size >= count { break }

@@ -88,8 +88,6 @@ fn pair_lines(class: [Entry], pairs: [Pair]) -> Text {
   meanings = class.group_by(entry => entry.steps)
   var text = ""
   for index, pair in pairs {
-    invariant every done in 0..index { text.contains(pair_line(class, done, pairs[done])) }
-
     text.add(pair_line(class, index, pair))
     text.add(warnings(class[pair.first], meanings) + warnings(class[pair.second], meanings))
   }

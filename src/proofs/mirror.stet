@@ -259,11 +259,6 @@ proof fn gives_same_class(a: [Entry], b: [Entry], region: Region) {
   require a.size == b.size, every at in 0..a.size { is_compared_alike(a[at], b[at]) }
   claim lessons.class_signs(a, region) == lessons.class_signs(b, region)
 
-  prove every at in 0..a.size { a[at].right_handed() == b[at].right_handed() }
-  prove every at in 0..a.size {
-    lessons.is_used_in(a, region, a[at]) == lessons.is_used_in(b, region, b[at])
-  }
-
   keeps_used_alike(a, b, region, a.size)
 }
 
