@@ -73,3 +73,5 @@ None.
   which it was named: `left out` if the class has a sign for it, and otherwise `no sign in` the
   class's region. Neither is a failure.
 - `--region` takes a code as the notation has it, so `sp` is refused. `--count` has no upper limit.
+- A named word is printed as it was typed, even one that no entry could have, such as an empty one.
+  A word that starts with a dash goes after `--`.

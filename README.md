@@ -12,6 +12,7 @@ tmp/main.foreign beside the program.
     tmp/main expand tmp/words.txt             # each entry's steps, for the right and left hands
     tmp/main duplicates tmp/words.txt         # entries that have the same sign
     tmp/main pairs tmp/words.txt              # entries that differ in just one feature
+    tmp/main lesson tmp/words.txt             # ten contrasting pairs to teach
     tmp/main swap tmp/words.txt               # prints it with each dominant hand swapped
     tmp/main check tmp/words.txt              # compares the expansions with the old reader's
     tmp/main write tmp/words.txt              # prints it with the expansions, by the old writer
@@ -37,6 +38,22 @@ Its steps are then compared as written, and `swap` changes only its hand. The ma
 entry, both places and movements, so it can't fix a movement's direction while the place changes
 sides with the hand.
 
+`lesson FILE [WORD ...] [--region REGION] [--by FEATURE] [--count N]` picks contrasting pairs for a
+class, with the fewest changes first, and uses each word and sign only once. The class's signs are
+those of REGION, which is BR unless given, and the BR ones of each word that has none there. Name
+some words to get only pairs that have one of them, and give `--by handshape`, `--by place` or
+`--by movement` to get only that feature's. It stops at N pairs, or at 10.
+
+    $ tmp/main lesson tmp/words.txt sábado triste casa gato --region SP
+    1. DESCULPA (BR, line 14) and TRISTE (SP, line 15), by movement: toque vs baixo
+    2. APRENDER (BR, line 5) and SÁBADO (BR, line 6), by place: testa vs boca
+       same sign as SÁBADO: LARANJA (BR, line 7)
+    left out: casa
+    no sign in SP: gato
+
+An indented line warns of a sign's other meaning, and the last lines are for the named words that
+are in no pair. [NOTES.md](NOTES.md) has the exact rules.
+
 It exits with 1 for mistakes in the dictionary, a disagreement with the old reader or a bad line
 from the old writer, with 2 for a wrong command line or a file that can't be read or saved, and with
 3 if output was lost. A file that isn't UTF-8 also gives 2, with a message for each line that isn't.
@@ -54,8 +71,8 @@ If the Python code crashes, it exits with 101, and nothing is written.
 - **Swapping.** A swap exchanges the `<` or `>` in each HAND, and those in an unmarked entry's steps,
   and changes nothing else. So a marked entry's steps stay as written, and any other's become their
   mirror image. Any two entries are related afterwards just as they were before, so `duplicates` and
-  `pairs` find the same. Every valid dictionary can be swapped, the result is valid too, and swapping
-  that restores the text byte for byte.
+  `pairs` find the same, and `lesson` prints the same. Every valid dictionary can be swapped, the
+  result is valid too, and swapping that restores the text byte for byte.
 - **Comparing.** Two entries are a contrasting pair only if exactly one feature differs, and entries
   of different regions are never duplicates. Each row of the table above holds exactly, with only
   the unmarked left-handed entries mirrored. Deciding whether two spellings are one word, whatever
@@ -63,6 +80,11 @@ If the Python code crashes, it exits with 101, and nothing is written.
 - **Searching.** The search finds every two entries that the table relates, and no others, and
   `duplicates` and `pairs` print a line for each. What those lines say, and that there are no others
   or repeats, is only tested.
+- **Lessons.** A class's signs are just the ones described above. Each pair that's picked is a
+  contrasting pair of those, with the feature and a word that were asked for, and no word or sign is
+  in two pairs. There are never more than N, and fewer only if no such pair could be added. `lesson`
+  prints a line for each. Their order, which pair wins a word or a sign, what the lines say, and that
+  there are no others, are only tested. So are the warnings and the lines for named words.
 - **Checking.** `check` succeeds only if the old reader was given the file's text and found the same
   entries. After a disagreement or a bad rewrite, the command reports a problem and exits with 1,
   with no output and no change to the file. Putting the entries in the old reader's form, to compare
@@ -77,8 +99,8 @@ If the Python code crashes, it exits with 101, and nothing is written.
 ## What's checked on every run
 `write` stops unless both readers agree on the dictionary, the old writer's lines hold no `#` or
 line feed, and both readers then find those same entries in the rewrite. That's how it never changes
-or loses an entry, or adds or loses a mark. Nothing is proved about the Python code, so it's only
-tested that `check` and `write` succeed on a valid dictionary.
+or loses an entry, adds or loses a mark, or changes a lesson. Nothing is proved about the Python
+code, so it's only tested that `check` and `write` succeed on a valid dictionary.
 
 ## What's only tested
 Besides the limits above:
@@ -93,4 +115,5 @@ Besides the limits above:
 - `write` keeps blank lines, line endings and the layout around an entry.
 - A crash or a failing disk leaves either the old file or the new one, and `write --in-place` gives
   way to an editor's save, apart from the last instant that NOTES.md describes.
-- Every command works on 15,000 entries, where the matches are compared with a separate model's.
+- Every command works on 15,000 entries, where the matches and lessons are compared with a separate
+  model's. So are the lessons of 200 small, crowded dictionaries.
