@@ -1,7 +1,11 @@
 # Notes
 
 ## Open questions about the spec
-None.
+- Which part of `lesson --each` should get a word or a sign that two parts could use? The ticket has
+  each part picked "as with `--by`", but three such lessons can repeat a word or a sign, and rule 10
+  forbids that. For now the earlier part keeps it, and the later one takes its next easiest pair. So
+  a part can be short or empty although `--by` finds pairs for it, and one named word gives at most
+  one pair in the whole lesson. Where the three `--by` lessons share nothing, the parts are just those.
 
 ## Rules that must always hold
 1. However I abbreviate the same steps, they expand to the same thing.
@@ -14,10 +18,11 @@ None.
 8. A swap never changes what `duplicates` and `pairs` find, and never changes the steps written in a
    marked entry.
 9. Writing back never adds or loses a mark.
-10. No word and no sign is in two of a lesson's pairs.
-11. Each pair in a lesson is a contrasting pair of my class's own signs, and a lesson is short only
-    when no candidate could be added.
+10. No word and no sign is in two of a lesson's pairs, even in different parts.
+11. Each pair in a lesson is a contrasting pair of my class's own signs, and a lesson, or a part of
+    one, is short only when no candidate could be added.
 12. Swapping my dictionary, or writing it back, never changes a lesson.
+13. Each part of an `--each` lesson has only pairs of its own feature, and never more than `--count`.
 
 ## Other rules
 - Words are the same whatever their case, and however wide the gaps in them are. Accents count, and
@@ -66,12 +71,17 @@ None.
 - Candidates are ordered by fewest changes, fewest expanded steps, the earlier entry's line and then
   the later one's. Each is taken unless a pair already taken has one of its words or signs, until
   there are `--count` pairs. A lesson with none says `no pairs`.
+- With `--each`, a lesson has three *parts*, which are picked and printed in the order handshape,
+  place, movement. Each is picked as above from its own feature's candidates, up to `--count` pairs,
+  and the earlier parts' pairs count as already taken. A short part makes no other longer.
+- A part starts with its feature and a colon, and says `no pairs` if it has none. Pairs are numbered
+  straight through the lesson. `--each` with `--by` is a wrong command line.
 - Under a pair is a warning for each other word of the class that has one of its signs, even if that
   word is in the lesson. It names the word's first entry with that sign. The earlier entry's
   warnings come first, each entry's are in file order, and a warning doesn't use a word up.
-- Each named word that's in no pair gets a line at the end, in the order and the first spelling in
-  which it was named: `left out` if the class has a sign for it, and otherwise `no sign in` the
-  class's region. Neither is a failure.
+- Each named word that's in no pair of any part gets one line at the lesson's end, in the order and
+  the first spelling in which it was named: `left out` if the class has a sign for it, and otherwise
+  `no sign in` the class's region. Neither is a failure.
 - `--region` takes a code as the notation has it, so `sp` is refused. `--count` has no upper limit.
 - A named word is printed as it was typed, even one that no entry could have, such as an empty one.
   A word that starts with a dash goes after `--`.
