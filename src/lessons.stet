@@ -5,7 +5,12 @@ import ./entries { Entry, Region }
 import ./matches { Match }
 import ./signs { Step }
 
-pub data Request { words: List<Text>, region: Region, feature: Feature?, count: Int }
+pub type Focus =
+  | mixed          // the easiest pairs, whatever their feature
+  | only(Feature)  // this feature's pairs
+  | each           // a part for each feature
+
+pub data Request { words: List<Text>, region: Region, focus: Focus, count: Int }
 
 // The region's entries, and the national ones of each word that has none there. They're made
 // right-handed, so that nothing in a lesson can depend on which hand they were recorded with.
@@ -44,36 +49,63 @@ pub proof fn right_handed_entries_compare_alike(a: Entry, b: Entry) {
 // Two of the class's signs, by their positions.
 pub data Pair { first: Size, second: Size, feature: Feature }
 
-// Takes the easiest pairs first, and each word and sign only once.
+// Takes the easiest pairs first, and each word and sign only once in the whole lesson.
 pub fn pick(class: [Entry], request: Request) -> List<Pair> {
   proved require every entry in class { entry.dominant == :right }
-  claim every pair in result { is_candidate(class, request, pair) }
+  claim every pair in result { is_asked_for(class, request, pair) }
   claim are_unrepeated(class, result)
 
-  // A lesson is never too long, and is short only if no candidate could be added.
-  claim result.size <= max(request.count, 0)
+  // A part is never too long, and is short only if no candidate could be added.
+  claim every feature: Feature { part_size(request, result, feature) <= max(request.count, 0) }
   claim every pair: Pair {
-    if result.size < request.count and is_candidate(class, request, pair) {
+    if part_size(request, result, pair.feature) < request.count
+        and is_asked_for(class, request, pair) {
       any other in result { share_word_or_sign(class, other, pair) }
     }
   }
 
-  take_unused(class, easiest_first(class, candidates(class, request)), request.count)
+  match request.focus {
+    :mixed => with_part(class, [], none, request)
+    :only(feature) => with_part(class, [], feature, request)
+    :each => {
+      first_part = with_part(class, [], :handshape, request)
+      two_parts = with_part(class, first_part, :place, request)
+      with_part(class, two_parts, :movement, request)
+    }
+  }
 }
 
-fn take_unused(class: [Entry], ordered: [Pair], count: Int) -> List<Pair> {
+// The earlier pairs, and then a part with this feature's pairs, or with none, any feature's.
+fn with_part(class: [Entry], earlier: [Pair], feature: Feature?, request: Request) -> List<Pair> {
   proved require every entry in class { entry.dominant == :right }
+  proved require every pair in earlier { pair.first < pair.second < class.size }
+
+  ordered = easiest_first(class, candidates(class, feature, request.words))
+  take_unused(class, earlier, ordered, request.count)
+}
+
+fn take_unused(class: [Entry], earlier: [Pair], ordered: [Pair], count: Int) -> List<Pair> {
+  proved require every entry in class { entry.dominant == :right }
+  proved require every pair in earlier { pair.first < pair.second < class.size }
   proved require every pair in ordered { pair.first < pair.second < class.size }
-  claim every pair in result { ordered.has(pair) }
-  claim are_unrepeated(class, result)
-  claim result.size <= max(count, 0)
-  claim if result.size < count {
+  claim result.size >= earlier.size and result[..earlier.size] == earlier
+  claim every pair in result[earlier.size..] { ordered.has(pair) }
+  claim if are_unrepeated(class, earlier) { are_unrepeated(class, result) }
+  claim result.size - earlier.size <= max(count, 0)
+  claim if result.size - earlier.size < count {
     every pair in ordered {
       any other in result { share_word_or_sign(class, other, pair) }
     }
   }
 
-  var taken = List<Pair>(), used_words = Set<Text>(), used_signs = Set<List<Step>>()
+  var taken = copy earlier, used_words = Set<Text>(), used_signs = Set<List<Step>>()
+  for pair in earlier {
+    used_words.add(class[pair.first].word_key)
+    used_words.add(class[pair.second].word_key)
+    used_signs.add(class[pair.first].steps)
+    used_signs.add(class[pair.second].steps)
+  }
+
   for at, pair in ordered {
     // Each pair so far was either taken, or lost a word or a sign to one that was.
     invariant every done in 0..at {
@@ -88,7 +120,7 @@ fn take_unused(class: [Entry], ordered: [Pair], count: Int) -> List<Pair> {
       used_signs.has(steps) == any each in taken { has_steps(class, each, steps) }
     }
 
-    if taken.size >= count { break }
+    if taken.size - earlier.size >= count { break }
     a = class[pair.first]
     b = class[pair.second]
     if used_words.has(a.word_key) or used_words.has(b.word_key) { continue }
@@ -108,18 +140,18 @@ fn take_unused(class: [Entry], ordered: [Pair], count: Int) -> List<Pair> {
   taken
 }
 
-fn candidates(class: [Entry], request: Request) -> List<Pair> {
-  claim every pair in result { is_candidate(class, request, pair) }
+fn candidates(class: [Entry], feature: Feature?, words: [Text]) -> List<Pair> {
+  claim every pair in result { is_candidate(class, feature, words, pair) }
   claim every pair: Pair {
-    if is_candidate(class, request, pair) { result.has(pair) }
+    if is_candidate(class, feature, words, pair) { result.has(pair) }
   }
 
-  pairs = match request.feature {
-    some(feature) => contrasts(class, feature)
+  pairs = match feature {
+    some(only) => contrasts(class, only)
     none => contrasts(class, :handshape) + contrasts(class, :place) + contrasts(class, :movement)
   }
 
-  if request.words.is_empty() { pairs } else { with_named_word(class, pairs, request.words) }
+  if words.is_empty() { pairs } else { with_named_word(class, pairs, words) }
 }
 
 fn with_named_word(class: [Entry], pairs: [Pair], words: [Text]) -> List<Pair> {
@@ -178,10 +210,22 @@ pub spec fn is_contrast(class: [Entry], pair: Pair) -> Bool {
     and relation(class[pair.first], class[pair.second]) == :contrast(pair.feature)
 }
 
-spec fn is_candidate(class: [Entry], request: Request, pair: Pair) -> Bool {
+spec fn is_asked_for(class: [Entry], request: Request, pair: Pair) -> Bool {
+  match request.focus {
+    :only(feature) => is_candidate(class, feature, request.words, pair)
+    :mixed | :each => is_candidate(class, none, request.words, pair)
+  }
+}
+
+spec fn is_candidate(class: [Entry], feature: Feature?, words: [Text], pair: Pair) -> Bool {
   is_contrast(class, pair)
-    and (request.feature is none or request.feature == pair.feature)
-    and (request.words.size == 0 or is_named(class, pair, request.words))
+    and (feature is none or feature == pair.feature)
+    and (words.size == 0 or is_named(class, pair, words))
+}
+
+// The size of the part that this feature's pairs go in. Without `each`, that's the whole lesson.
+spec fn part_size(request: Request, pairs: [Pair], feature: Feature) -> Int {
+  if request.focus == :each { pairs.count(pair => pair.feature == feature) } else { pairs.size }
 }
 
 spec fn is_named(class: [Entry], pair: Pair, words: [Text]) -> Bool {

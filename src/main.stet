@@ -11,7 +11,7 @@ import ./dictionary
 import ./encoding
 import ./entries { Entry, Region }
 import ./legacy { Legacy }
-import ./lessons { Request }
+import ./lessons { Focus, Request }
 import ./report
 import ./rewrite
 import ./swap
@@ -40,11 +40,13 @@ type Command =
 data Lesson {
   region: Region = :br,                // the class's region
   by: Feature?,                        // only pairs that differ in this feature
+  each: Bool,                          // a part for each feature, with up to N pairs in each
   count: Count = Count { pairs: 10 },  // how many pairs to pick
-}
+} where not each or by is none, "--each can't be used with --by"
 
 fn Lesson.request(self, words: [Text]) -> Request {
-  Request { words, region: @region, feature: @by, count: @count.pairs }
+  focus: Focus = if @by is some(feature) { :only(feature) } else if @each { :each } else { :mixed }
+  Request { words, region: @region, focus, count: @count.pairs }
 }
 
 // A whole number of at least 1, however long.

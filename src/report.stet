@@ -70,6 +70,9 @@ pub fn lesson(entries: [Entry], request: Request) -> Text {
   class_lesson(lessons.class_signs(entries, request.region), request)
 }
 
+// The class's entries that have each sign.
+type Meanings = Map<List<Step>, List<Entry>>
+
 fn class_lesson(class: [Entry], request: Request) -> Text {
   proved require every entry in class { entry.dominant == :right }
   claim every index, pair in lessons.pick(class, request) {
@@ -77,22 +80,34 @@ fn class_lesson(class: [Entry], request: Request) -> Text {
   }
 
   pairs = lessons.pick(class, request)
-  picked = if pairs.is_empty() { "no pairs\n" } else { pair_lines(class, pairs) }
+  meanings = class.group_by(entry => entry.steps)
+  picked = if request.focus == :each {
+    Feature.all
+      .map(feature => "{feature.name}:\n" + pair_lines(class, pairs, feature, meanings))
+      .join("")
+  } else {
+    pair_lines(class, pairs, none, meanings)
+  }
+
   picked + missing_words(class, pairs, request)
 }
 
-fn pair_lines(class: [Entry], pairs: [Pair]) -> Text {
+// The lines of this feature's pairs, or with none, of them all. A pair's number is its place in the
+// whole lesson.
+fn pair_lines(class: [Entry], pairs: [Pair], feature: Feature?, meanings: Meanings) -> Text {
   proved require every pair in pairs { lessons.is_contrast(class, pair) }
-  claim every index, pair in pairs { result.contains(pair_line(class, index, pair)) }
+  claim every index, pair in pairs {
+    if feature is none or feature == pair.feature { result.contains(pair_line(class, index, pair)) }
+  }
 
-  meanings = class.group_by(entry => entry.steps)
   var text = ""
   for index, pair in pairs {
+    if feature is not none and feature != pair.feature { continue }
     text.add(pair_line(class, index, pair))
     text.add(warnings(class[pair.first], meanings) + warnings(class[pair.second], meanings))
   }
 
-  text
+  if text.is_empty() { "no pairs\n" } else { text }
 }
 
 fn pair_line(class: [Entry], index: Size, pair: Pair) -> Text {
@@ -105,7 +120,7 @@ fn pair_line(class: [Entry], index: Size, pair: Pair) -> Text {
 }
 
 // A line for each other word that has this entry's sign, with the first entry that says so.
-fn warnings(entry: Entry, meanings: Map<List<Step>, List<Entry>>) -> Text {
+fn warnings(entry: Entry, meanings: Meanings) -> Text {
   same_sign = meanings.get(entry.steps) else panic("a pair's entries are the class's")
   var text = "", mentioned = Set.of([entry.word_key])
   for other in same_sign {

@@ -47,3 +47,6 @@ fi
 expect_exit 0 "$PROGRAM" --help
 expect_text out usage
 expect_text out 'lesson FILE [WORD...]'
+
+expect_exit 0 "$PROGRAM" lesson --help
+expect_text out --each
