@@ -99,7 +99,13 @@ assert run("duplicates", "swapped.txt") + run("pairs", "swapped.txt") == matches
 
 lessons = [
     (model.lesson_arguments(**request), model.lesson(text, **request))
-    for request in [{}, {"region": "SP", "count": SIZE}, {"words": ["palavra 7", "PALAVRA 70", "NADA"], "by": "place"}]
+    for request in [
+        {},
+        {"region": "SP", "count": SIZE},
+        {"words": ["palavra 7", "PALAVRA 70", "NADA"], "by": "place"},
+        {"each": True},
+        {"each": True, "region": "SP", "count": SIZE},
+    ]
 ]
 
 

@@ -3,6 +3,7 @@
 
 There are few words and codes, so that ties, homonyms and mirrored changes are common.
 """
+import concurrent.futures
 import os
 import pathlib
 import random
@@ -49,23 +50,36 @@ def random_request():
     return {name: value for name, value in choices.items() if rng.random() < 0.3}
 
 
-def run(command, text, *arguments):
-    pathlib.Path("words.txt").write_text(text, encoding="utf-8")
-    line = [os.environ["PROGRAM"], command, "words.txt", *arguments]
-    return subprocess.run(line, check=True, stdout=subprocess.PIPE).stdout.decode()
+def with_each(request):
+    return {name: value for name, value in request.items() if name != "by"} | {"each": True}
 
 
-lessons = ""
-for round in range(200):
-    text, request = random_dictionary(), random_request()
-    expected = model.lesson(text, **request)
-    lessons += expected
+def check(round, text, request):
+    """Returns the lessons that it compared."""
+    path = pathlib.Path(f"words-{round}.txt")
+
+    def run(command, contents, *arguments):
+        path.write_text(contents, encoding="utf-8")
+        line = [os.environ["PROGRAM"], command, path, *arguments]
+        return subprocess.run(line, check=True, stdout=subprocess.PIPE).stdout.decode()
 
     versions = [text, run("swap", text)]
     if round % 20 == 0:  # Writing starts Python, which is slow.
         versions += [run("write", text), run("write", text, "--shorthand")]
-    for version in versions:
-        assert run("lesson", version, *model.lesson_arguments(**request)) == expected, (version, request)
 
-for part in ["\n5. ", "no pairs", "same sign as", "left out", "no sign in SP", ", reto< vs"]:
+    compared = ""
+    for asked in request, with_each(request):
+        expected = model.lesson(text, **asked)
+        compared += expected
+        for version in versions:
+            assert run("lesson", version, *model.lesson_arguments(**asked)) == expected, (version, asked)
+    return compared
+
+
+# Most of the time goes on starting the program, so several rounds run at once.
+rounds = [(round, random_dictionary(), random_request()) for round in range(200)]
+with concurrent.futures.ThreadPoolExecutor(4) as pool:
+    lessons = "".join(pool.map(lambda each: check(*each), rounds))
+
+for part in ["\n5. ", "no pairs", "same sign as", "left out", "no sign in SP", ", reto< vs", "place:\n3. ", "movement:\n3. "]:
     assert part in lessons, f"no lesson has {part!r}"

@@ -44,7 +44,16 @@ def changes(a, b, at):
     return [f"{x} vs {y}" for x, y in found]
 
 
-def lesson(text, words=(), region="BR", by=None, count=10):
+def warnings(entry, signs):
+    others = [e for e in signs if e["sign"] == entry["sign"] and e["key"] != entry["key"]]
+    return [
+        f"   same sign as {entry['word']}: {label(other)}"
+        for at, other in enumerate(others)
+        if all(before["key"] != other["key"] for before in others[:at])
+    ]
+
+
+def lesson(text, words=(), region="BR", by=None, each=False, count=10):
     """What `lesson` prints, if the spellings of one word differ only in case."""
     entries = [dict(e, key=e["word"].lower(), sign=tuple(compared_poses(e))) for e in libras.read(text)]
     local = {e["key"] for e in entries if e["region"] == region}
@@ -58,20 +67,21 @@ def lesson(text, words=(), region="BR", by=None, count=10):
     candidates.sort(key=lambda pair: (len(pair[3]), len(pair[0]["steps"]), pair[0]["line"], pair[1]["line"]))
 
     lines, used, taken = [], set(), 0
-    for a, b, feature, differences in candidates:
-        needed = {a["key"], b["key"], a["sign"], b["sign"]}
-        if taken == count or needed & used:
-            continue
-        used |= needed
-        taken += 1
-        lines.append(f"{taken}. {label(a)} and {label(b)}, by {feature}: {', '.join(differences)}")
-        for entry in a, b:
-            others = [e for e in signs if e["sign"] == entry["sign"] and e["key"] != entry["key"]]
-            for at, other in enumerate(others):
-                if all(before["key"] != other["key"] for before in others[:at]):
-                    lines.append(f"   same sign as {entry['word']}: {label(other)}")
+    for part in FEATURES if each else [None]:
+        if part:
+            lines.append(f"{part}:")
+        earlier = taken
+        for a, b, feature, differences in candidates:
+            needed = {a["key"], b["key"], a["sign"], b["sign"]}
+            if part not in (None, feature) or taken == earlier + count or needed & used:
+                continue
+            used |= needed
+            taken += 1
+            lines.append(f"{taken}. {label(a)} and {label(b)}, by {feature}: {', '.join(differences)}")
+            lines += warnings(a, signs) + warnings(b, signs)
+        if taken == earlier:
+            lines.append("no pairs")
 
-    lines = lines or ["no pairs"]
     for at, word in enumerate(words):
         if named[at] not in used and named[at] not in named[:at]:
             has_sign = any(e["key"] == named[at] for e in signs)
@@ -79,5 +89,6 @@ def lesson(text, words=(), region="BR", by=None, count=10):
     return "".join(line + "\n" for line in lines)
 
 
-def lesson_arguments(words=(), **options):
-    return [*words, *(f"--{name}={value}" for name, value in options.items())]
+def lesson_arguments(words=(), each=False, **options):
+    flags = ["--each"] if each else []
+    return [*words, *flags, *(f"--{name}={value}" for name, value in options.items())]
