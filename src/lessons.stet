@@ -55,6 +55,13 @@ pub fn pick(class: [Entry], request: Request) -> List<Pair> {
   claim every pair in result { is_asked_for(class, request, pair) }
   claim are_unrepeated(class, result)
 
+  // The parts come in the features' order, and none has another's pair among its own.
+  claim if request.focus == :each {
+    every later in 0..result.size {
+      every earlier in 0..later { Int(result[earlier].feature) <= Int(result[later].feature) }
+    }
+  }
+
   // A part is never too long, and is short only if no candidate could be added.
   claim every feature: Feature { part_size(request, result, feature) <= max(request.count, 0) }
   claim every pair: Pair {
@@ -79,6 +86,23 @@ pub fn pick(class: [Entry], request: Request) -> List<Pair> {
 fn with_part(class: [Entry], earlier: [Pair], feature: Feature?, request: Request) -> List<Pair> {
   proved require every entry in class { entry.dominant == :right }
   proved require every pair in earlier { pair.first < pair.second < class.size }
+  claim result.size >= earlier.size and result[..earlier.size] == earlier
+  claim every pair in result[earlier.size..] { is_candidate(class, feature, request.words, pair) }
+  claim if are_unrepeated(class, earlier) { are_unrepeated(class, result) }
+  claim result.size - earlier.size <= max(request.count, 0)
+  claim every pair: Pair {
+    if result.size - earlier.size < request.count
+        and is_candidate(class, feature, request.words, pair) {
+      any other in result { share_word_or_sign(class, other, pair) }
+    }
+  }
+
+  claim every counted: Feature {
+    if feature is some(only) {
+      count_of(result, counted)
+        == count_of(earlier, counted) + if counted == only { result.size - earlier.size } else { 0 }
+    }
+  }
 
   ordered = easiest_first(class, candidates(class, feature, request.words))
   take_unused(class, earlier, ordered, request.count)
@@ -225,7 +249,11 @@ spec fn is_candidate(class: [Entry], feature: Feature?, words: [Text], pair: Pai
 
 // The size of the part that this feature's pairs go in. Without `each`, that's the whole lesson.
 spec fn part_size(request: Request, pairs: [Pair], feature: Feature) -> Int {
-  if request.focus == :each { pairs.count(pair => pair.feature == feature) } else { pairs.size }
+  if request.focus == :each { count_of(pairs, feature) } else { pairs.size }
+}
+
+spec fn count_of(pairs: [Pair], feature: Feature) -> Int {
+  pairs.count(pair => pair.feature == feature)
 }
 
 spec fn is_named(class: [Entry], pair: Pair, words: [Text]) -> Bool {
