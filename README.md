@@ -13,6 +13,7 @@ tmp/main.foreign beside the program.
     tmp/main duplicates tmp/words.txt         # entries that have the same sign
     tmp/main pairs tmp/words.txt              # entries that differ in just one feature
     tmp/main lesson tmp/words.txt             # ten contrasting pairs to teach
+    tmp/main lesson tmp/words.txt --each      # up to ten for each feature
     tmp/main swap tmp/words.txt               # prints it with each dominant hand swapped
     tmp/main check tmp/words.txt              # compares the expansions with the old reader's
     tmp/main write tmp/words.txt              # prints it with the expansions, by the old writer
@@ -52,7 +53,23 @@ some words to get only pairs that have one of them, and give `--by handshape`, `
     no sign in SP: gato
 
 An indented line warns of a sign's other meaning, and the last lines are for the named words that
-are in no pair. [NOTES.md](NOTES.md) has the exact rules.
+are in no pair.
+
+To cover all three features, give `--each` in place of `--by`. The lesson then has a part for each
+feature, with up to N pairs in each, and REGION and the named words apply to every part.
+
+    $ tmp/main lesson tmp/words.txt --each --count 1
+    handshape:
+    1. FAMÍLIA (BR, line 11) and REUNIÃO (BR, line 12), by handshape: F vs R
+    place:
+    2. APRENDER (BR, line 5) and SÁBADO (BR, line 6), by place: testa vs boca
+       same sign as SÁBADO: LARANJA (BR, line 7)
+    movement:
+    3. ESQUERDA (BR, line 29) and DIREITA (BR, line 30), by movement: reto< vs reto>
+
+It's still one lesson, so a part passes over any pair whose word or sign an earlier part has. It can
+therefore be shorter than `--by` would make it, or say `no pairs`. [NOTES.md](NOTES.md) has the
+exact rules.
 
 It exits with 1 for mistakes in the dictionary, a disagreement with the old reader or a bad line
 from the old writer, with 2 for a wrong command line or a file that can't be read or saved, and with
@@ -82,9 +99,11 @@ If the Python code crashes, it exits with 101, and nothing is written.
   or repeats, is only tested.
 - **Lessons.** A class's signs are just the ones described above. Each pair that's picked is a
   contrasting pair of those, with the feature and a word that were asked for, and no word or sign is
-  in two pairs. There are never more than N, and fewer only if no such pair could be added. `lesson`
-  prints a line for each. Their order, which pair wins a word or a sign, what the lines say, and that
-  there are no others, are only tested. So are the warnings and the lines for named words.
+  in two pairs, even of different parts. There are never more than N, and fewer only if no such pair
+  could be added. With `--each`, that holds of each feature's pairs, and they're picked in the order
+  handshape, place, movement. `lesson` prints a line for each pair. That the easiest come first,
+  which pair wins a word or a sign, what the lines say, which heading they're under, and that there
+  are no others, are only tested. So are the warnings and the lines for named words.
 - **Checking.** `check` succeeds only if the old reader was given the file's text and found the same
   entries. After a disagreement or a bad rewrite, the command reports a problem and exits with 1,
   with no output and no change to the file. Putting the entries in the old reader's form, to compare
@@ -116,4 +135,4 @@ Besides the limits above:
 - A crash or a failing disk leaves either the old file or the new one, and `write --in-place` gives
   way to an editor's save, apart from the last instant that NOTES.md describes.
 - Every command works on 15,000 entries, where the matches and lessons are compared with a separate
-  model's. So are the lessons of 200 small, crowded dictionaries.
+  model's. So are the lessons of 200 small, crowded dictionaries, with and without `--each`.
