@@ -92,18 +92,17 @@ If the Python code crashes, it exits with 101, and nothing is written.
   result is valid too, and swapping that restores the text byte for byte.
 - **Comparing.** Two entries are a contrasting pair only if exactly one feature differs, and entries
   of different regions are never duplicates. Each row of the table above holds exactly, with only
-  the unmarked left-handed entries mirrored. Deciding whether two spellings are one word, whatever
-  their case, apostrophes and hyphens, is only tested.
+  the unmarked left-handed entries mirrored. Signs with different numbers of steps, or different
+  hands at rest, are never related.
 - **Searching.** The search finds every two entries that the table relates, and no others, and
-  `duplicates` and `pairs` print a line for each. What those lines say, and that there are no others
-  or repeats, is only tested.
+  `duplicates` and `pairs` print a line for each.
 - **Lessons.** A class's signs are just the ones described above. Each pair that's picked is a
-  contrasting pair of those, with the feature and a word that were asked for, and no word or sign is
-  in two pairs, even of different parts. There are never more than N, and fewer only if no such pair
-  could be added. With `--each`, that holds of each feature's pairs, and they're picked in the order
-  handshape, place, movement. `lesson` prints a line for each pair. That the easiest come first,
-  which pair wins a word or a sign, what the lines say, which heading they're under, and that there
-  are no others, are only tested. So are the warnings and the lines for named words.
+  contrasting pair of those signs, fits any feature and words that were asked for, and gets a line.
+  No word or sign is in two pairs of the whole lesson. There are at most N pairs, or N for each
+  feature with `--each`, and fewer only if every other such pair would repeat a word or a sign.
+  The order is only tested: that the easiest pairs come first, that an earlier part gets first
+  choice, and that the parts are printed in order, each with only its own feature's pairs. So are
+  the warnings and the lines for named words.
 - **Checking.** `check` succeeds only if the old reader was given the file's text and found the same
   entries. After a disagreement or a bad rewrite, the command reports a problem and exits with 1,
   with no output and no change to the file. Putting the entries in the old reader's form, to compare
@@ -113,7 +112,14 @@ If the Python code crashes, it exits with 101, and nothing is written.
   with a rewrite that passed the checks below.
 - **Crashes.** No index or sum in this program's Stet code goes out of range, whatever the file
   holds. That leaves out a counter's overflow, running out of memory, and crashes in libraries or in
-  the Python code.
+  the Python code. That `lesson` never crashes when it looks up a sign's other meanings is only
+  tested.
+
+Several of those rules depend on three things that are only tested:
+- Deciding whether two spellings are one word, whatever their case, apostrophes and hyphens.
+- Choosing the right command and options from the command line, including a lesson's region, words,
+  feature, N and `--each`.
+- What the line for two related entries says, and that no line is extra or repeated.
 
 ## What's checked on every run
 `write` stops unless both readers agree on the dictionary, the old writer's lines hold no `#` or
@@ -126,7 +132,6 @@ Besides the limits above:
 - Both readers' regions, handshapes, places and movements are the ones in NOTATION.md. That test
   reads the page itself.
 - The two readers agree on generated and mistyped entries, stray line breaks and blank-looking words.
-- The command line chooses the right command and options.
 - `check` reports a mark that only one reader finds.
 - `expand` prints the right heading and steps, and each mistake gets the right message, which names
   any character that can't be seen.
