@@ -81,6 +81,19 @@ test "a swap changes only the hand of a marked entry" with scenarios {
   with_dictionary(text, () => { expect run_command("swap words") == CommandResult { stdout } })
 }
 
+test "swap --in-place saves the swap, with its layout and line endings" with scenarios {
+  text = "CASA|BR|>|= B.neutro>.toque *2  # a < b\r\n\nESQUERDA | BR | >! | L.neutro.reto<\n"
+    + "MÃE | RS | < | A.bochecha<.baixo"
+  swapped = "CASA|BR|<|= B.neutro<.toque *2  # a < b\r\n\nESQUERDA | BR | <! | L.neutro.reto<\n"
+    + "MÃE | RS | > | A.bochecha>.baixo"
+  with_dictionary(text, () => {
+    expect run_command("swap words --in-place") == CommandResult {}
+    expect read_file("words") == swapped
+    expect run_command("swap words") == CommandResult { stdout: text }
+    expect read_file("words") == swapped
+  })
+}
+
 test "the samples' duplicates leave out the regional variants" with scenarios {
   stdout = """
     homonyms: SÁBADO (BR, line 6) and LARANJA (BR, line 7)
@@ -863,7 +876,9 @@ test "every command names just the lines that aren't UTF-8, once each and in ord
 
 test "a wrong command line exits with 2" with scenarios {
   with_dictionary(short, () => {
-    refused = run_command(each("", "write", "merge words", "swap words --in-place"))
+    refused = run_command(
+      each("", "write", "merge words", "pairs words --in-place", "swap words --shorthand")
+    )
     expect (refused.exit_code, refused.stdout) == (2, "")
     expect read_file("words") == short
   })
