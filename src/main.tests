@@ -94,6 +94,23 @@ test "swap --in-place saves the swap, with its layout and line endings" with sce
   })
 }
 
+test "in place, any dictionary becomes what swap prints, and a second swap restores it" (
+  entries: List<generated.Sample>,
+  has_byte_order_mark: Bool,
+  has_open_last_line: Bool,
+) with scenarios {
+  start = if has_byte_order_mark { "\u{feff}" } else { "" }
+  end = if has_open_last_line { "# the end >" } else { "" }
+  text = start + generated.dictionary_text(entries) + end
+  with_dictionary(text, () => {
+    printed = run_command("swap words").stdout
+    expect run_command("swap words --in-place") == CommandResult {}
+    expect read_file("words") == printed
+    expect run_command("swap words --in-place") == CommandResult {}
+    expect read_file("words") == text
+  })
+}
+
 test "the samples' duplicates leave out the regional variants" with scenarios {
   stdout = """
     homonyms: SÁBADO (BR, line 6) and LARANJA (BR, line 7)
@@ -697,7 +714,8 @@ test "a disagreement is reported, and nothing is printed or written" with scenar
 
     """
   with_dictionary(short, () => {
-    command = each("check", "write", "write --in-place", "write --in-place --shorthand")
+    command =
+      each("check", "write", "write --in-place", "write --in-place --shorthand", "swap --in-place")
     Legacy.read.answer_next(Legacy.read("CASA | BR | > | B.peito.toque"))
     expect run_command("{command} words") == CommandResult { exit_code: 1, stderr }
     expect read_file("words") == short
@@ -720,14 +738,26 @@ test "whatever fails, the file is the old one or the new one" with scenarios {
   ]))
 }
 
+test "and so it is for a swap" with scenarios {
+  with_dictionary(short, () => check_all_or_nothing("swap words --in-place", reads: ["swap words"]))
+}
+
 test "two commands at once act as if one ran after the other" with scenarios {
-  other = each("write words --in-place", "write words --in-place --shorthand", "swap words")
+  first = each("write words --in-place", "swap words --in-place")
+  other = each(
+    "write words --in-place",
+    "write words --in-place --shorthand",
+    "swap words",
+    "swap words --in-place",
+  )
   with_dictionary("A|BR|>|=B.peito.toque", () => {
-    check_concurrent("write words --in-place", other, reads: ["swap words"], busy: ["changed"])
+    check_concurrent(first, other, reads: ["swap words"], busy: ["changed"])
   })
 }
 
-test "a write gives way to an editor that saves before its last look at the file" with scenarios {
+test "a write or a swap gives way to an editor that saves before its last look at the file"
+    with scenarios {
+  command = each("write", "swap")
   saved = "# saved by an editor\n"
   with_dictionary(short, () => {
     var outcomes = List<(Int, Bool)>()
@@ -736,7 +766,7 @@ test "a write gives way to an editor that saves before its last look at the file
       (write, save) = sim.pause_at_file_operation(
         operation,
         1m,
-        () => run_command("write words --in-place"),
+        () => run_command("{command} words --in-place"),
         _ => write_file("words", saved),
       )
 
@@ -763,6 +793,7 @@ test "a dictionary with mistakes gets a message for each, and no output" with sc
     command = each(
       "expand",
       "swap",
+      "swap --in-place",
       "duplicates",
       "pairs",
       "lesson",
@@ -805,7 +836,7 @@ test "wherever such a character spoils a line, its message names it" with scenar
 
 test "a file that can't be read exits with 2" with scenarios {
   with_dictionary([0xe3], () => {
-    command = each("expand", "lesson", "lesson --each", "write --in-place")
+    command = each("expand", "lesson", "lesson --each", "write --in-place", "swap --in-place")
     expect run_command("{command} x")
       == CommandResult { exit_code: 2, stderr: "signs: \"x\": no such file or folder\n" }
     expect run_command("{command} words").exit_code == 2
@@ -814,7 +845,7 @@ test "a file that can't be read exits with 2" with scenarios {
 
 const every_command: List<Text> = [
   "expand", "swap", "duplicates", "pairs", "lesson", "lesson --each", "check", "write",
-  "write --shorthand", "write --in-place",
+  "write --shorthand", "write --in-place", "swap --in-place",
 ]
 
 test "so does one with Latin-1 pasted in, and each such line is named" with scenarios {
