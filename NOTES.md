@@ -6,6 +6,9 @@
   forbids that. For now the earlier part keeps it, and the later one takes its next easiest pair. So
   a part can be short or empty although `--by` finds pairs for it, and one named word gives at most
   one pair in the whole lesson. Where the three `--by` lessons share nothing, the parts are just those.
+- Should `swap --in-place` ask the old reader? The ticket doesn't list that among its precautions, but
+  rule 7 says that nothing is written after a disagreement. For now it asks, and refuses as `write`
+  does, so it needs Python. A `swap` that only prints doesn't ask.
 
 ## Rules that must always hold
 1. However I abbreviate the same steps, they expand to the same thing.
@@ -23,6 +26,7 @@
     one, is short only when no candidate could be added.
 12. Swapping my dictionary, or writing it back, never changes a lesson.
 13. Each part of an `--each` lesson has only pairs of its own feature, and never more than `--count`.
+14. An in-place swap leaves my whole dictionary, old or swapped, and two of them restore it exactly.
 
 ## Other rules
 - Words are the same whatever their case, and however wide the gaps in them are. Accents count, and
@@ -59,8 +63,8 @@
 - `write` prints the dictionary with its expansions, and replaces the file only with `--in-place`.
 - `write` keeps comments, blank lines and line endings, but not the spacing inside an entry. It fails
   if the old writer adds a comment or a line of its own.
-- `write --in-place` fails if someone saves the file while it works. An editor's save in the last
-  instant before the file is replaced can't be noticed, so close the dictionary first.
+- `swap --in-place` and `write --in-place` fail if someone saves the file while they work. An editor's
+  save in the last instant before the file is replaced can't be noticed, so close the dictionary first.
 - A class uses its region's entries, and the BR entries of each word that has none in that region.
   No other entry plays any part in its lesson, not even in a warning.
 - A lesson's *candidates* are the contrasting pairs among the class's signs. `--by` keeps one

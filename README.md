@@ -15,10 +15,14 @@ tmp/main.foreign beside the program.
     tmp/main lesson tmp/words.txt             # ten contrasting pairs to teach
     tmp/main lesson tmp/words.txt --each      # up to ten for each feature
     tmp/main swap tmp/words.txt               # prints it with each dominant hand swapped
+    tmp/main swap tmp/words.txt --in-place    # replaces the file with that
     tmp/main check tmp/words.txt              # compares the expansions with the old reader's
     tmp/main write tmp/words.txt              # prints it with the expansions, by the old writer
     tmp/main write tmp/words.txt --shorthand  # the same, abbreviated in one standard way
     tmp/main write tmp/words.txt --in-place   # replaces the file
+
+**Never send a command's output to the file that it reads,** as in `swap words.txt > words.txt`. The
+shell empties the file before the command starts, and the dictionary is lost. Use `--in-place`.
 
 `duplicates` and `pairs` print a line for each two related entries, such as:
 

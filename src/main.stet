@@ -16,11 +16,12 @@ import ./report
 import ./rewrite
 import ./swap
 
-// The only change to any file is to replace a dictionary with the checked rewrite of what it held.
+// The only change to any file is to replace a dictionary with the swap, or the checked rewrite, of
+// what it held.
 claim never uses files except [files.read, file_changes.Snapshot.replace_if_unchanged]
 
 claim before file_changes.Snapshot.replace_if_unchanged(seen, _, saved, _) {
-  any rewrite.dictionary_text(text, _) returned new_text {
+  any changed_text(text, _) returned new_text {
     seen.bytes is some(had) and had == text.bytes and saved == new_text.bytes
   }
 }
@@ -30,12 +31,16 @@ data Options { command: Command }
 
 type Command =
   | expand(file: cli.File)  // show each entry's steps for both hands
-  | swap(file: cli.File)  // print the dictionary with each dominant hand swapped
+  | swap(file: cli.File, Swap)  // swap each dominant hand, and print it or save it --in-place
   | duplicates(file: cli.File)  // list the entries that have the same sign
   | pairs(file: cli.File)  // list the entries that differ in just one feature
   | lesson(file: cli.File, word: List<Text>, Lesson)  // pick contrasting pairs for a class
   | check(file: cli.File)  // compare the expansions with the old Python reader's
   | write(file: cli.File, Write)  // print the dictionary with its expansions, by the old writer
+
+data Swap {
+  in_place: Bool,  // replace the file, and print nothing
+}
 
 data Lesson {
   region: Region = :br,                // the class's region
@@ -75,6 +80,7 @@ data Write {
 }
 
 Options is cli.Cli { command as "COMMAND" }
+Swap is cli.Cli
 
 Lesson is cli.Cli {
   region as "--region REGION", by as "--by FEATURE", count as "--count N"
@@ -92,34 +98,60 @@ fn read_text(path: Path) -> Text {
 
 fn read_entries(file: cli.File) -> List<Entry> { dictionary.read(read_text(file.path())) }
 
-// Fails if someone has saved the file during the rewrite, so as not to lose their work.
-fn write_in_place(path: Path, use_shorthand: Bool) {
+// What `--in-place` does to a dictionary.
+type Change = swap | write(use_shorthand: Bool)
+
+// Nothing is saved over a dictionary that the old reader understands differently.
+fn changed_text(text: Str, change: Change) -> Text {
+  claim if succeeds { crosscheck.read(text) returned _ }
+  claim if succeeds and change == :swap { result == swap.dictionary_text(text) }
+  claim if succeeds and change is :write(use_shorthand) {
+    rewrite.dictionary_text(text, use_shorthand) returned result
+  }
+
+  match change {
+    :swap => {
+      _ = crosscheck.read(text)
+      swap.dictionary_text(text)
+    }
+    :write(use_shorthand) => rewrite.dictionary_text(text, use_shorthand)
+  }
+}
+
+// Fails if someone has saved the file meanwhile, so as not to lose their work.
+fn change_in_place(path: Path, change: Change) {
   // It only succeeds once the file that it read has been replaced.
   claim before file_changes.Snapshot.replace_if_unchanged(seen, target, _, _) {
     target == path and file_changes.snapshot(path) returned seen
   }
 
   claim if succeeds { file_changes.Snapshot.replace_if_unchanged returned _ }
-  claim before rewrite.dictionary_text(_, shorthand) { shorthand == use_shorthand }
+  claim before changed_text(_, made) { made == change }
 
   seen = file_changes.snapshot(path)
   contents = seen.bytes else fail io.error(path, :missing)
   text = encoding.decode(contents)
-  seen.replace_if_unchanged(path, rewrite.dictionary_text(text, use_shorthand))
+  seen.replace_if_unchanged(path, changed_text(text, change))
+}
+
+spec fn is_in_place(command: Command) -> Bool {
+  command is :swap(_, Swap { in_place: true }) | :write(_, Write { in_place: true, .. })
 }
 
 fn run(command: Command) -> Text {
-  claim if command is not :write(_, Write { in_place: true, .. }) {
-    write_in_place never called and file_changes.Snapshot.replace_if_unchanged never called
+  claim if not is_in_place(command) {
+    change_in_place never called and file_changes.Snapshot.replace_if_unchanged never called
   }
 
-  claim before write_in_place(path, use_shorthand) {
-    command is :write(file, write) and path == file.path() and use_shorthand == write.shorthand
+  claim before change_in_place(path, change) {
+    match command {
+      :swap(file, _) => path == file.path() and change == :swap
+      :write(file, write) => path == file.path() and change == :write(write.shorthand)
+      else => false
+    }
   }
 
-  claim if succeeds and command is :write(_, Write { in_place: true, .. }) {
-    write_in_place returned _
-  }
+  claim if succeeds and is_in_place(command) { change_in_place returned _ and result == "" }
 
   // `check` only succeeds if the old reader was given the whole file, and found the same entries.
   claim if succeeds and command is :check(file) {
@@ -130,7 +162,7 @@ fn run(command: Command) -> Text {
   }
 
   // `swap` and `write` print nothing but the swap, or the checked rewrite, of the file's text.
-  claim if succeeds and command is :swap(file) {
+  claim if succeeds and command is :swap(file, Swap { in_place: false }) {
     any read_text(path) returned text {
       path == file.path() and result == swap.dictionary_text(text)
     }
@@ -163,13 +195,17 @@ fn run(command: Command) -> Text {
 
   match command {
     :expand(file) => report.expansions(read_entries(file))
-    :swap(file) => swap.dictionary_text(read_text(file.path()))
+    :swap(file, options) if options.in_place => {
+      change_in_place(file.path(), :swap)
+      ""
+    }
+    :swap(file, _) => swap.dictionary_text(read_text(file.path()))
     :duplicates(file) => report.duplicates(read_entries(file))
     :pairs(file) => report.near_matches(read_entries(file))
     :lesson(file, words, lesson) => report.lesson(read_entries(file), lesson.request(words))
     :check(file) => report.agreement(crosscheck.read(read_text(file.path())))
     :write(file, write) if write.in_place => {
-      write_in_place(file.path(), write.shorthand)
+      change_in_place(file.path(), :write(write.shorthand))
       ""
     }
     :write(file, write) => rewrite.dictionary_text(read_text(file.path()), write.shorthand)

@@ -92,6 +92,9 @@ assert {line.split()[0] for line in matches.splitlines()} == {"duplicates:", "ho
 
 save("swapped.txt", run("swap", "large.txt"))
 assert run("swap", "swapped.txt") == text
+for expected in pathlib.Path("swapped.txt").read_bytes(), text.encode():
+    assert run("swap", "large.txt", "--in-place") == ""
+    assert pathlib.Path("large.txt").read_bytes() == expected
 for before, after in zip(text.splitlines(), pathlib.Path("swapped.txt").read_text().splitlines(), strict=True):
     start, mark, steps = before.partition("!")  # No word here has one.
     assert after == start.translate(str.maketrans("<>", "><")) + mark + steps

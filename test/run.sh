@@ -33,6 +33,9 @@ expect_text dictionary.txt 'DESCULPA | BR | > | Y.queixo.toque & -'
 "$PROGRAM" expand dictionary.txt > after
 cmp before after
 
+expect_exit 0 "$PROGRAM" swap --help
+expect_text out --in-place
+
 expect_exit 2 "$PROGRAM" expand missing
 expect_text err 'no such file or folder'
 
@@ -46,6 +49,7 @@ fi
 
 expect_exit 0 "$PROGRAM" --help
 expect_text out usage
+expect_text out --in-place
 expect_text out 'lesson FILE [WORD...]'
 
 expect_exit 0 "$PROGRAM" lesson --help
