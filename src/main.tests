@@ -619,6 +619,100 @@ test "a pair that didn't fit in its part uses nothing up" with scenarios {
   })
 }
 
+const contested = """
+  CASA | BR | > | B.testa.toque
+  MESA | BR | > | C.boca.cima
+  GATO | BR | > | D.queixo.abre
+  PAI | BR | > | L.testa.toque
+  SOL | BR | > | S.boca.cima
+  LUA | BR | > | V.queixo.abre
+  RIO | BR | > | C.nariz.cima
+  MAR | BR | > | D.queixo.fecha
+
+  """
+
+test "each part takes one pair before any takes a second" with scenarios {
+  stdout = """
+    handshape:
+    1. CASA (BR, line 1) and PAI (BR, line 4), by handshape: B vs L
+    place:
+    2. MESA (BR, line 2) and RIO (BR, line 7), by place: boca vs nariz
+    movement:
+    3. GATO (BR, line 3) and MAR (BR, line 8), by movement: abre vs fecha
+
+    """
+  with_dictionary(contested, () => {
+    expect run_command("lesson words casa mesa gato --each") == CommandResult { stdout }
+  })
+}
+
+test "a part whose candidates were all used up says so" with scenarios {
+  stdout = """
+    handshape:
+    1. MESA (BR, line 2) and SOL (BR, line 5), by handshape: C vs S
+    place:
+    no pairs left: try --by place
+    movement:
+    no pairs
+    left out: rio
+
+    """
+  with_dictionary(contested, () => {
+    expect run_command("lesson words mesa rio --each") == CommandResult { stdout }
+  })
+}
+
+test "the parts with fewer candidates pick first" with scenarios {
+  text = """
+    AMIGO | BR | > | A.boca.toque
+    BOLA | BR | > | B.boca.toque
+    CHAVE | BR | > | A.testa.toque
+    DOCE | BR | > | B.boca.baixo
+    ESCOLA | BR | > | L.peito.cima
+    FESTA | BR | > | S.peito.cima
+
+    """
+  stdout = """
+    handshape:
+    1. ESCOLA (BR, line 5) and FESTA (BR, line 6), by handshape: L vs S
+    place:
+    2. AMIGO (BR, line 1) and CHAVE (BR, line 3), by place: boca vs testa
+    movement:
+    3. BOLA (BR, line 2) and DOCE (BR, line 4), by movement: toque vs baixo
+
+    """
+  with_dictionary(text, () => {
+    expect run_command("lesson words --each --count 1") == CommandResult { stdout }
+  })
+}
+
+test "and they do in every round, though they're printed in the usual order" with scenarios {
+  text = """
+    PAI | BR | > | A.testa.toque
+    MÃE | BR | > | A.boca.toque
+    SOL | BR | > | C.nariz.cima
+    LUA | BR | > | C.peito.cima
+    MAR | BR | > | D.nariz.cima
+    RIO | BR | > | V.queixo.abre
+    TIO | BR | > | B.testa.toque
+    CÉU | BR | > | L.queixo.abre
+
+    """
+  stdout = """
+    handshape:
+    1. SOL (BR, line 3) and MAR (BR, line 5), by handshape: C vs D
+    2. RIO (BR, line 6) and CÉU (BR, line 8), by handshape: V vs L
+    place:
+    3. PAI (BR, line 1) and MÃE (BR, line 2), by place: testa vs boca
+    movement:
+    no pairs
+
+    """
+  with_dictionary(text, () => {
+    expect run_command("lesson words --each") == CommandResult { stdout }
+  })
+}
+
 test "--each with --by is a wrong command line" with scenarios {
   options = each("--each --by place", "--by handshape --each")
   with_dictionary(no_place, () => {
