@@ -82,6 +82,13 @@ pub fn pick(class: [Entry], request: Request) -> List<Pair> {
   }
 }
 
+// So no part's second pair can cost another part its first.
+pub proof fn raising_the_count_keeps_every_pair(class: [Entry], request: Request, count: Int) {
+  require every entry in class { entry.dominant == :right }
+  require count >= request.count
+  claim every pair in pick(class, request) { pick(class, Request { ..request, count }).has(pair) }
+}
+
 // The earlier pairs, and then a part with this feature's pairs, or with none, any feature's.
 fn with_part(class: [Entry], earlier: [Pair], feature: Feature?, request: Request) -> List<Pair> {
   proved require every entry in class { entry.dominant == :right }

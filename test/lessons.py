@@ -81,5 +81,8 @@ rounds = [(round, random_dictionary(), random_request()) for round in range(200)
 with concurrent.futures.ThreadPoolExecutor(4) as pool:
     lessons = "".join(pool.map(lambda each: check(*each), rounds))
 
-for part in ["\n5. ", "no pairs", "same sign as", "left out", "no sign in SP", ", reto< vs", "place:\n3. ", "movement:\n3. "]:
+for part in [
+    "\n5. ", "no pairs\n", "no pairs left", "same sign as", "left out", "no sign in SP", ", reto< vs",
+    "place:\n3. ", "movement:\n3. ",
+]:
     assert part in lessons, f"no lesson has {part!r}"

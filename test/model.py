@@ -66,21 +66,31 @@ def lesson(text, words=(), region="BR", by=None, each=False, count=10):
     ]
     candidates.sort(key=lambda pair: (len(pair[3]), len(pair[0]["steps"]), pair[0]["line"], pair[1]["line"]))
 
-    lines, used, taken = [], set(), 0
-    for part in FEATURES if each else [None]:
+    def needs(a, b, *_):
+        return {a["key"], b["key"], a["sign"], b["sign"]}
+
+    parts = FEATURES if each else [None]
+    offered = {part: [pair for pair in candidates if part in (None, pair[2])] for part in parts}
+    turns = sorted(parts, key=lambda part: len(offered[part]))
+    taken, used = {part: [] for part in parts}, set()
+    for _ in range(count):
+        for part in turns:
+            offered_now = (pair for pair in offered[part] if not needs(*pair) & used)
+            if pair := next(offered_now, None):
+                taken[part].append(pair)
+                used |= needs(*pair)
+        if not any(not needs(*pair) & used for pair in candidates):
+            break
+
+    lines, numbers = [], itertools.count(1)
+    for part in parts:
         if part:
             lines.append(f"{part}:")
-        earlier = taken
-        for a, b, feature, differences in candidates:
-            needed = {a["key"], b["key"], a["sign"], b["sign"]}
-            if part not in (None, feature) or taken == earlier + count or needed & used:
-                continue
-            used |= needed
-            taken += 1
-            lines.append(f"{taken}. {label(a)} and {label(b)}, by {feature}: {', '.join(differences)}")
+        for a, b, feature, differences in taken[part]:
+            lines.append(f"{next(numbers)}. {label(a)} and {label(b)}, by {feature}: {', '.join(differences)}")
             lines += warnings(a, signs) + warnings(b, signs)
-        if taken == earlier:
-            lines.append("no pairs")
+        if not taken[part]:
+            lines.append(f"no pairs left: try --by {part}" if offered[part] else "no pairs")
 
     for at, word in enumerate(words):
         if named[at] not in used and named[at] not in named[:at]:
