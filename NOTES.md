@@ -1,11 +1,6 @@
 # Notes
 
 ## Open questions about the spec
-- Which part of `lesson --each` should get a word or a sign that two parts could use? The ticket has
-  each part picked "as with `--by`", but three such lessons can repeat a word or a sign, and rule 10
-  forbids that. For now the earlier part keeps it, and the later one takes its next easiest pair. So
-  a part can be short or empty although `--by` finds pairs for it, and one named word gives at most
-  one pair in the whole lesson. Where the three `--by` lessons share nothing, the parts are just those.
 - Should `swap --in-place` ask the old reader? The ticket doesn't list that among its precautions, but
   rule 7 says that nothing is written after a disagreement. For now it asks, and refuses as `write`
   does, so it needs Python. A `swap` that only prints doesn't ask.
@@ -27,6 +22,7 @@
 12. Swapping my dictionary, or writing it back, never changes a lesson.
 13. Each part of an `--each` lesson has only pairs of its own feature, and never more than `--count`.
 14. An in-place swap leaves my whole dictionary, old or swapped, and two of them restore it exactly.
+15. Raising `--count` never takes a pair out of a lesson.
 
 ## Other rules
 - Words are the same whatever their case, and however wide the gaps in them are. Accents count, and
@@ -75,11 +71,15 @@
 - Candidates are ordered by fewest changes, fewest expanded steps, the earlier entry's line and then
   the later one's. Each is taken unless a pair already taken has one of its words or signs, until
   there are `--count` pairs. A lesson with none says `no pairs`.
-- With `--each`, a lesson has three *parts*, which are picked and printed in the order handshape,
-  place, movement. Each is picked as above from its own feature's candidates, up to `--count` pairs,
-  and the earlier parts' pairs count as already taken. A short part makes no other longer.
-- A part starts with its feature and a colon, and says `no pairs` if it has none. Pairs are numbered
-  straight through the lesson. `--each` with `--by` is a wrong command line.
+- With `--each`, a lesson has a *part* for each feature, and the parts pick in up to `--count` rounds.
+  In a round, each part takes its first candidate, in the order above, that has no word or sign of a
+  pair already taken by any part. It passes if it has none. A short part makes no other longer.
+- In every round, the parts with fewer candidates pick first. Those are counted once, before any is
+  taken, with the region and named words applied. Ties go in the order handshape, place, movement.
+- Parts are printed in the order handshape, place, movement, each after its feature and a colon, and
+  pairs are numbered straight through the lesson. An empty part says `no pairs` if it had no
+  candidate, and otherwise `no pairs left: try --by` and its feature. `--each` with `--by` is a wrong
+  command line.
 - Under a pair is a warning for each other word of the class that has one of its signs, even if that
   word is in the lesson. It names the word's first entry with that sign. The earlier entry's
   warnings come first, each entry's are in file order, and a warning doesn't use a word up.

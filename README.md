@@ -71,9 +71,12 @@ feature, with up to N pairs in each, and REGION and the named words apply to eve
     movement:
     3. ESQUERDA (BR, line 29) and DIREITA (BR, line 30), by movement: reto< vs reto>
 
-It's still one lesson, so a part passes over any pair whose word or sign an earlier part has. It can
-therefore be shorter than `--by` would make it, or say `no pairs`. [NOTES.md](NOTES.md) has the
-exact rules.
+It's still one lesson, so no word or sign is in two parts. The parts take turns, one pair each in a
+round, and the one with the fewest pairs to choose from goes first. A part can therefore be shorter
+than `--by` would make it. If the others have used up all its pairs, it says
+`no pairs left: try --by place`, with its own feature. A part never gives back a pair to make room
+for another's, so **a lesson can still miss a way to cover all three features.**
+[NOTES.md](NOTES.md) has the exact rules.
 
 It exits with 1 for mistakes in the dictionary, a disagreement with the old reader or a bad line
 from the old writer, with 2 for a wrong command line or a file that can't be read or saved, and with

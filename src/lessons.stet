@@ -49,126 +49,106 @@ pub proof fn right_handed_entries_compare_alike(a: Entry, b: Entry) {
 // Two of the class's signs, by their positions.
 pub data Pair { first: Size, second: Size, feature: Feature }
 
+pub data Picked {
+  pairs: List<Pair>,
+  offered: List<Feature>,  // The features that had a candidate, whether or not it was taken.
+}
+
 // Takes the easiest pairs first, and each word and sign only once in the whole lesson.
-pub fn pick(class: [Entry], request: Request) -> List<Pair> {
+pub fn pick(class: [Entry], request: Request) -> Picked {
   proved require every entry in class { entry.dominant == :right }
-  claim every pair in result { is_asked_for(class, request, pair) }
-  claim are_unrepeated(class, result)
+  claim every pair in result.pairs { is_asked_for(class, request, pair) }
+  claim are_unrepeated(class, result.pairs)
 
   // The parts come in the features' order, and none has another's pair among its own.
   claim if request.focus == :each {
-    every later in 0..result.size {
-      every earlier in 0..later { Int(result[earlier].feature) <= Int(result[later].feature) }
+    every later in 0..result.pairs.size {
+      every earlier in 0..later {
+        Int(result.pairs[earlier].feature) <= Int(result.pairs[later].feature)
+      }
     }
   }
 
   // A part is never too long, and is short only if no candidate could be added.
-  claim every feature: Feature { part_size(request, result, feature) <= max(request.count, 0) }
+  claim every feature: Feature {
+    part_size(request, result.pairs, feature) <= max(request.count, 0)
+  }
+
   claim every pair: Pair {
-    if part_size(request, result, pair.feature) < request.count
+    if part_size(request, result.pairs, pair.feature) < request.count
         and is_asked_for(class, request, pair) {
-      any other in result { share_word_or_sign(class, other, pair) }
+      any other in result.pairs { share_word_or_sign(class, other, pair) }
     }
   }
 
-  match request.focus {
-    :mixed => with_part(class, [], none, request)
-    :only(feature) => with_part(class, [], feature, request)
-    :each => {
-      first_part = with_part(class, [], :handshape, request)
-      two_parts = with_part(class, first_part, :place, request)
-      with_part(class, two_parts, :movement, request)
-    }
-  }
+  parts = parts_in_turn(class, request.focus, request.words)
+  var pairs = take_in_rounds(class, parts, request.count)
+  if request.focus == :each { pairs.sort_by(pair => Int(pair.feature)) }
+  offered =
+    Feature.all.filter(feature => parts.any(part => part.any(pair => pair.feature == feature)))
+
+  Picked { pairs, offered }
 }
 
 // So no part's second pair can cost another part its first.
 pub proof fn raising_the_count_keeps_every_pair(class: [Entry], request: Request, count: Int) {
   require every entry in class { entry.dominant == :right }
   require count >= request.count
-  claim every pair in pick(class, request) { pick(class, Request { ..request, count }).has(pair) }
+  claim every pair in pick(class, request).pairs {
+    pick(class, Request { ..request, count }).pairs.has(pair)
+  }
 }
 
-// The earlier pairs, and then a part with this feature's pairs, or with none, any feature's.
-fn with_part(class: [Entry], earlier: [Pair], feature: Feature?, request: Request) -> List<Pair> {
-  proved require every entry in class { entry.dominant == :right }
-  proved require every pair in earlier { pair.first < pair.second < class.size }
-  claim result.size >= earlier.size and result[..earlier.size] == earlier
-  claim every pair in result[earlier.size..] { is_candidate(class, feature, request.words, pair) }
-  claim if are_unrepeated(class, earlier) { are_unrepeated(class, result) }
-  claim result.size - earlier.size <= max(request.count, 0)
-  claim every pair: Pair {
-    if result.size - earlier.size < request.count
-        and is_candidate(class, feature, request.words, pair) {
-      any other in result { share_word_or_sign(class, other, pair) }
-    }
+// Each part's candidates, with the part that picks first in front. Without `each`, there's one.
+fn parts_in_turn(class: [Entry], focus: Focus, words: [Text]) -> List<List<Pair>> {
+  features: List<Feature?> = match focus {
+    :mixed => [none]
+    :only(feature) => [feature]
+    :each => [:handshape, :place, :movement]
   }
 
-  claim every counted: Feature {
-    if feature is some(only) {
-      count_of(result, counted)
-        == count_of(earlier, counted) + if counted == only { result.size - earlier.size } else { 0 }
-    }
-  }
-
-  ordered = easiest_first(class, candidates(class, feature, request.words))
-  take_unused(class, earlier, ordered, request.count)
+  var parts = features.map(feature => easiest_first(class, candidates(class, feature, words)))
+  parts.sort_by(part => part.size)
+  parts
 }
 
-fn take_unused(class: [Entry], earlier: [Pair], ordered: [Pair], count: Int) -> List<Pair> {
+// In each round, each part takes its first candidate that repeats no word or sign.
+fn take_in_rounds(class: [Entry], parts: [List<Pair>], rounds: Int) -> List<Pair> {
   proved require every entry in class { entry.dominant == :right }
-  proved require every pair in earlier { pair.first < pair.second < class.size }
-  proved require every pair in ordered { pair.first < pair.second < class.size }
-  claim result.size >= earlier.size and result[..earlier.size] == earlier
-  claim every pair in result[earlier.size..] { ordered.has(pair) }
-  claim if are_unrepeated(class, earlier) { are_unrepeated(class, result) }
-  claim result.size - earlier.size <= max(count, 0)
-  claim if result.size - earlier.size < count {
-    every pair in ordered {
-      any other in result { share_word_or_sign(class, other, pair) }
-    }
+
+  var taken = Taken {}, next = List.filled(parts.size, Size(0))
+  for _ in 0..rounds {
+    before = taken.pairs.size
+    for turn, part in parts { taken.take_next(class, part, edit next[turn]) }
+    if taken.pairs.size == before { break }
   }
 
-  var taken = copy earlier, used_words = Set<Text>(), used_signs = Set<List<Step>>()
-  for pair in earlier {
-    used_words.add(class[pair.first].word_key)
-    used_words.add(class[pair.second].word_key)
-    used_signs.add(class[pair.first].steps)
-    used_signs.add(class[pair.second].steps)
-  }
+  taken.pairs
+}
 
-  for at, pair in ordered {
-    // Each pair so far was either taken, or lost a word or a sign to one that was.
-    invariant every done in 0..at {
-      any other in taken { share_word_or_sign(class, other, ordered[done]) }
-    }
+type Taken { pairs: List<Pair> = [], words: Set<Text> = Set(), signs: Set<List<Step>> = Set() }
 
-    invariant every word: Text {
-      used_words.has(word) == any each in taken { has_word(class, each, word) }
-    }
-
-    invariant every steps: List<Step> {
-      used_signs.has(steps) == any each in taken { has_steps(class, each, steps) }
-    }
-
-    if taken.size - earlier.size >= count { break }
+// Nothing is ever given back, so a part needn't look again at the candidates before `next`.
+fn Taken.take_next(edit self, class: [Entry], part: [Pair], edit next: Size) {
+  while next < part.size {
+    pair = part[next]
+    next += 1
     a = class[pair.first]
     b = class[pair.second]
-    if used_words.has(a.word_key) or used_words.has(b.word_key) { continue }
-    if used_signs.has(a.steps) or used_signs.has(b.steps) { continue }
+    if @words.has(a.word_key) or @words.has(b.word_key) { continue }
+    if @signs.has(a.steps) or @signs.has(b.steps) { continue }
 
-    prove every other in taken { not share_word_or_sign(class, other, pair) } by {
+    prove every other in @pairs { not share_word_or_sign(class, other, pair) } by {
       shares_by_steps(class, other, pair)
     }
 
-    taken.push(pair)
-    used_words.add(a.word_key)
-    used_words.add(b.word_key)
-    used_signs.add(a.steps)
-    used_signs.add(b.steps)
+    @pairs.push(pair)
+    @words.add(a.word_key)
+    @words.add(b.word_key)
+    @signs.add(a.steps)
+    @signs.add(b.steps)
+    return
   }
-
-  taken
 }
 
 fn candidates(class: [Entry], feature: Feature?, words: [Text]) -> List<Pair> {

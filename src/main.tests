@@ -564,7 +564,7 @@ test "a later part passes over a word that an earlier one has, even with another
     place:
     2. QUATRO (BR, line 5) and CINCO (BR, line 6), by place: peito vs queixo
     movement:
-    no pairs
+    no pairs left: try --by movement
 
     """
   with_dictionary(text, () => {
@@ -587,7 +587,7 @@ test "and over a sign that an earlier one has, even for another word or hand" wi
     1. UM (BR, line 1) and DOIS (BR, line 2), by place: olho> vs boca
        same sign as UM: TRÊS (BR, line 3)
     movement:
-    no pairs
+    no pairs left: try --by movement
     left out: quatro
 
     """
@@ -603,6 +603,7 @@ test "a pair that didn't fit in its part uses nothing up" with scenarios {
     TRÊS | BR | > | C.testa.toque
     QUATRO | BR | > | D.testa.toque
     CINCO | BR | > | C.nariz.toque
+    SEIS | BR | > | C.queixo.toque
 
     """
   stdout = """

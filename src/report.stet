@@ -3,7 +3,7 @@ import unicode
 import ./changes
 import ./compare { Feature, Relation }
 import ./entries { Entry, word_key }
-import ./lessons { Pair, Request }
+import ./lessons { Pair, Picked, Request }
 import ./matches { Match }
 import ./signs { Step }
 
@@ -63,7 +63,7 @@ fn heading(relation: Relation) -> Text {
 
 pub fn lesson(entries: [Entry], request: Request) -> Text {
   spec class = lessons.class_signs(entries, request.region)
-  claim every index, pair in lessons.pick(class, request) {
+  claim every index, pair in lessons.pick(class, request).pairs {
     result.contains(pair_line(class, index, pair))
   }
 
@@ -75,39 +75,44 @@ type Meanings = Map<List<Step>, List<Entry>>
 
 fn class_lesson(class: [Entry], request: Request) -> Text {
   proved require every entry in class { entry.dominant == :right }
-  claim every index, pair in lessons.pick(class, request) {
+  claim every index, pair in lessons.pick(class, request).pairs {
     result.contains(pair_line(class, index, pair))
   }
 
-  pairs = lessons.pick(class, request)
+  picked = lessons.pick(class, request)
   meanings = class.group_by(entry => entry.steps)
-  picked = if request.focus == :each {
+  parts = if request.focus == :each {
     Feature.all
-      .map(feature => "{feature.name}:\n" + pair_lines(class, pairs, feature, meanings))
+      .map(feature => "{feature.name}:\n" + pair_lines(class, picked, feature, meanings))
       .join("")
   } else {
-    pair_lines(class, pairs, none, meanings)
+    pair_lines(class, picked, none, meanings)
   }
 
-  picked + missing_words(class, pairs, request)
+  parts + missing_words(class, picked.pairs, request)
 }
 
 // The lines of this feature's pairs, or with none, of them all. A pair's number is its place in the
 // whole lesson.
-fn pair_lines(class: [Entry], pairs: [Pair], feature: Feature?, meanings: Meanings) -> Text {
-  proved require every pair in pairs { lessons.is_contrast(class, pair) }
-  claim every index, pair in pairs {
+fn pair_lines(class: [Entry], picked: Picked, feature: Feature?, meanings: Meanings) -> Text {
+  proved require every pair in picked.pairs { lessons.is_contrast(class, pair) }
+  claim every index, pair in picked.pairs {
     if feature is none or feature == pair.feature { result.contains(pair_line(class, index, pair)) }
   }
 
   var text = ""
-  for index, pair in pairs {
+  for index, pair in picked.pairs {
     if feature is not none and feature != pair.feature { continue }
     text.add(pair_line(class, index, pair))
     text.add(warnings(class[pair.first], meanings) + warnings(class[pair.second], meanings))
   }
 
-  if text.is_empty() { "no pairs\n" } else { text }
+  if not text.is_empty() { return text }
+  if feature is some(empty) and picked.offered.has(empty) {
+    "no pairs left: try --by {empty.name}\n"
+  } else {
+    "no pairs\n"
+  }
 }
 
 fn pair_line(class: [Entry], index: Size, pair: Pair) -> Text {
