@@ -162,6 +162,46 @@ test "a marked entry can have the same sign as an unmarked one" with scenarios {
   })
 }
 
+const exchanged = """
+  ABRIR | BR | >! | = B.neutro>.toque
+  LIVRO | BR | <! | = B.neutro<.toque
+  PORTA | BR | > | = B.ombro>.toque
+  PASSAR | BR | > | 5.peito>.reto< & 5.peito<.reto<
+  VENTO | BR | <! | 5.peito<.reto< & 5.peito>.reto<
+  FRIO | BR | > | = S.olho>.torce
+  ESCURO | BR | > | = S.olho<.torce
+  ONDA | SP | >! | = C.orelha>.cima
+  ONDA | SP | <! | = C.orelha<.cima
+
+  """
+
+test "a marked sign doesn't contrast with itself made by the other hands" with scenarios {
+  stdout = """
+    contrasting pair, by place: ABRIR (BR, line 1) and PORTA (BR, line 3)
+    contrasting pair, by place: LIVRO (BR, line 2) and PORTA (BR, line 3)
+    contrasting pair, by place: FRIO (BR, line 6) and ESCURO (BR, line 7)
+    variants of one word, by place: ONDA (SP, line 8) and ONDA (SP, line 9)
+
+    """
+  with_dictionary(exchanged, () => {
+    expect run_command("pairs words") == CommandResult { stdout }
+    expect run_command("duplicates words") == CommandResult {}
+  })
+}
+
+test "nor is that taught in a lesson, or counted as a candidate" with scenarios {
+  stdout = """
+    1. ABRIR (BR, line 1) and PORTA (BR, line 3), by place: neutro> vs ombro>
+    2. FRIO (BR, line 6) and ESCURO (BR, line 7), by place: olho> vs olho<
+
+    """
+  with_dictionary(exchanged, () => {
+    expect run_command("lesson words") == CommandResult { stdout }
+    expect run_command("lesson words vento --each").stdout
+      == "handshape:\nno pairs\nplace:\nno pairs\nmovement:\nno pairs\nleft out: vento\n"
+  })
+}
+
 test "joining two files that have byte-order marks hides no duplicate" with scenarios {
   notebook = "\u{feff}CASA | BR | > | = B.peito.toque\n"
   stdout = "duplicates: CASA (BR, line 1) and \u{feff}CASA (BR, line 2)\n"
