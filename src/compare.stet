@@ -38,6 +38,12 @@ pub fn relation(a: Entry, b: Entry) -> Relation? {
   }
 }
 
+// A learner is never asked to tell apart two fixed signs that `expand` shows alike.
+pub proof fn the_same_table_is_no_contrast(a: Entry, b: Entry) {
+  require a.is_marked, b.is_marked, a.hands() == b.hands()
+  claim relation(a, b) is not some(:contrast(_))
+}
+
 fn overlap(a: Region, b: Region) -> Bool { a == b or a == :br or b == :br }
 
 type Likeness = same | all_but(Feature) | unlike

@@ -64,7 +64,7 @@ def expected_matches(entries):
         for a, b in itertools.combinations(group, 2):
             differing = [name for name, x, y in zip(FEATURES, a["features"], b["features"]) if x != y]
             if a["word"] != b["word"]:
-                if len({a["region"], b["region"]} - {"BR"}) == 2:
+                if len({a["region"], b["region"]} - {"BR"}) == 2 or (differing and model.is_other_way_round(a, b)):
                     continue
                 heading = f"contrasting pair, by {differing[0]}" if differing else "homonyms"
             elif differing:

@@ -20,6 +20,12 @@ def compared_poses(entry):
     return [hand and libras.mirror(hand) for step in entry["steps"] for hand in reversed(step)]
 
 
+def is_other_way_round(a, b):
+    """One is marked, and they differ only in which hand is called the dominant one."""
+    x, y = compared_poses(a), compared_poses(b)
+    return "!" in a["hand"] + b["hand"] and x[0::2] == y[1::2] and x[1::2] == y[0::2]
+
+
 def label(entry):
     return "{word} ({region}, line {line})".format(**entry)
 
@@ -32,7 +38,7 @@ def contrasting_pairs(signs):
             groups[tuple(pose and pose[:at] + pose[at + 1:] for pose in entry["sign"])].append(entry)
         for group in groups.values():
             for a, b in itertools.combinations(group, 2):
-                if a["key"] != b["key"] and a["sign"] != b["sign"]:
+                if a["key"] != b["key"] and a["sign"] != b["sign"] and not is_other_way_round(a, b):
                     yield a, b, at
 
 
