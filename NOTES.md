@@ -23,6 +23,7 @@
 13. Each part of an `--each` lesson has only pairs of its own feature, and never more than `--count`.
 14. An in-place swap leaves my whole dictionary, old or swapped, and two of them restore it exactly.
 15. Raising `--count` never takes a pair out of a lesson.
+16. Two marked entries with the same table in `expand` are never a contrasting pair.
 
 ## Other rules
 - Words are the same whatever their case, and however wide the gaps in them are. Accents count, and
@@ -42,6 +43,9 @@
   entry can be a duplicate of an unmarked one.
 - Two left-handed entries with the same steps, of which only one is marked, have different signs
   unless those steps are their own mirror image.
+- If either of two entries is marked, and exchanging the dominant and other hand in each compared step
+  of one gives the other's, they aren't a contrasting pair, whatever their HANDs. They're still two
+  signs, so they can be variants of one word, and can be in different pairs of one lesson.
 - `swap` exchanges only the `<` or `>` in a marked entry's HAND. `expand` ends its heading with
   `, fixed direction`. A `!` in a word or a comment marks nothing.
 - Each two entries with one sign get a line. A word that has no sign yet belongs in a comment, and

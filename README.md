@@ -32,7 +32,7 @@ shell empties the file before the command starts, and the dictionary is lost. Us
 |-|-|-|-|
 | duplicates | the same | the same | the same |
 | homonyms | the same | different | the same, or one is BR |
-| contrasting pair | one feature differs | different | the same, or one is BR |
+| contrasting pair | one feature differs, with the exception below | different | the same, or one is BR |
 | variants of one word | one feature differs | the same | any |
 
 The features are handshape, place and movement. Nothing is ever merged or removed for you.
@@ -42,6 +42,15 @@ that keeps its direction whichever hand makes it, such as ESQUERDA, mark its HAN
 Its steps are then compared as written, and `swap` changes only its hand. The mark covers a whole
 entry, both places and movements, so it can't fix a movement's direction while the place changes
 sides with the hand.
+
+Two entries are never a contrasting pair if either is marked, and exchanging the dominant and other
+hand in every step of one, as it's compared, gives the other's steps. These two look the same:
+
+    ABRIR | BR | >! | = B.neutro>.toque
+    LIVRO | BR | <! | = B.neutro<.toque
+
+They still count as two signs, so **`duplicates` doesn't find these,** and `pairs` lists two such
+entries of one word as variants.
 
 `lesson FILE [WORD ...] [--region REGION] [--by FEATURE] [--count N]` picks contrasting pairs for a
 class, with the fewest changes first, and uses each word and sign only once. The class's signs are

@@ -16,7 +16,9 @@ pub fn relation(a: Entry, b: Entry) -> Relation? {
   claim (result == :homonyms) == (is_same_sign(a, b) and are_words_of_one_signer(a, b))
   claim every feature: Feature {
     (result == :contrast(feature))
-      == (differs_only_in(a, b, feature) and are_words_of_one_signer(a, b))
+      == (differs_only_in(a, b, feature)
+        and are_words_of_one_signer(a, b)
+        and not looks_alike(a, b))
   }
 
   claim every feature: Feature {
@@ -33,7 +35,7 @@ pub fn relation(a: Entry, b: Entry) -> Relation? {
     :same if is_same_word and a.region == b.region => :duplicates
     :same if not is_same_word and overlap(a.region, b.region) => :homonyms
     :all_but(feature) if is_same_word => :variants(feature)
-    :all_but(feature) if overlap(a.region, b.region) => :contrast(feature)
+    :all_but(feature) if overlap(a.region, b.region) and not looks_alike(a, b) => :contrast(feature)
     else => none
   }
 }
@@ -45,6 +47,25 @@ pub proof fn the_same_table_is_no_contrast(a: Entry, b: Entry) {
 }
 
 fn overlap(a: Region, b: Region) -> Bool { a == b or a == :br or b == :br }
+
+// A marked sign isn't mirrored, so it can look just the same with the other hand called dominant.
+pub fn looks_alike(a: Entry, b: Entry) -> Bool {
+  claim result
+    == ((a.is_marked or b.is_marked)
+      and a.steps.size == b.steps.size
+      and every at in 0..a.steps.size {
+        a.compared_step(at).dominant == b.compared_step(at).other
+          and a.compared_step(at).other == b.compared_step(at).dominant
+      })
+
+  if not (a.is_marked or b.is_marked) or a.steps.size != b.steps.size { return false }
+  for at in 0..a.steps.size {
+    step = a.compared_step(at)
+    if b.compared_step(at) != Step { dominant: step.other, other: step.dominant } { return false }
+  }
+
+  true
+}
 
 type Likeness = same | all_but(Feature) | unlike
 

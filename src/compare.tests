@@ -54,6 +54,21 @@ test "an unmarked left-handed entry is still its mirror image beside a marked on
   expect between(marked, "UM | BR | < | L.neutro.reto<") == :variants(:movement)
 }
 
+test "a marked entry never contrasts with its steps in the other hands, whatever the HANDs" {
+  marked = "UM | BR | {each(">!", "<!")} | A.olho>.abre & B.olho>.abre ; C.boca.cima & D.boca.cima"
+  (hand, side) = each((">", ">"), (">!", ">"), ("<!", ">"), ("<", "<"))
+  first_step = "{hand} | B.olho{side}.abre & A.olho{side}.abre"
+  exchanged = "{first_step} ; D.boca.cima & C.boca.cima"
+  expect between(marked, "DOIS | BR | {exchanged}") is none
+  expect between(marked, "UM | BR | {exchanged}") == :variants(:handshape)
+  expect between(marked, "DOIS | BR | {first_step} ; C.boca.cima & D.boca.cima")
+    == :contrast(:handshape)
+}
+
+test "but two unmarked ones do" {
+  expect between_signs("= S.olho>.torce", "= S.olho<.torce") == :contrast(:place)
+}
+
 test "a gap makes another word, so its sign isn't a duplicate or a variant" {
   first = "POR QUE | BR | > | D.neutro.toque"
   expect between(first, "PORQUE | BR | > | D.neutro.toque") == :homonyms

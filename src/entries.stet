@@ -95,11 +95,11 @@ pub fn Entry.compared_step(self, at: Size) -> Step {
   Step { dominant: step.dominant?.mirror_image(), other: step.other?.mirror_image() }
 }
 
-// The same word and sign, with the steps that are compared. Such entries have the same sign just
-// when their steps are equal.
+// The same word, sign and mark, with the steps that are compared. Such entries have the same sign
+// just when their steps are equal.
 pub fn Entry.right_handed(self) -> Entry {
   claim result.line == @line and result.word == @word and result.word_key == @word_key
-  claim result.region == @region and result.dominant == :right and not result.is_marked
+  claim result.region == @region and result.dominant == :right and result.is_marked == @is_marked
   claim result.steps.size == @steps.size
   claim every at in 0..@steps.size { result.steps[at] == @compared_step(at) }
 
@@ -109,7 +109,7 @@ pub fn Entry.right_handed(self) -> Entry {
     word_key: @word_key,
     region: @region,
     dominant: :right,
-    is_marked: false,
+    is_marked: @is_marked,
     steps: List.filled_by(@steps.size, at => @compared_step(at)),
   }
 }

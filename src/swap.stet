@@ -149,5 +149,6 @@ spec fn is_compared_alike(a: Entry, b: Entry) -> Bool {
     and a.word == b.word
     and a.word_key == b.word_key
     and a.region == b.region
+    and a.is_marked == b.is_marked
     and compare.is_same_sign(a, b)
 }
