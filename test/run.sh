@@ -39,6 +39,17 @@ expect_text out --in-place
 expect_exit 2 "$PROGRAM" expand missing
 expect_text err 'no such file or folder'
 
+# A word from a list that was saved as Latin-1 is refused, but a file may have such a name.
+latin_1=$(printf 's\341bado')
+expect_exit 2 "$PROGRAM" lesson dictionary.txt casa "$latin_1"
+test ! -s out
+echo "signs: named word 2: it isn't UTF-8 text" | cmp - err
+
+private_use=$(printf 's\364\217\273\241bado')  # U+10FEE1
+cp dictionary.txt "$latin_1"
+expect_exit 0 "$PROGRAM" lesson "$latin_1" "$private_use"
+printf 'no pairs\nno sign in BR: %s\n' "$private_use" | cmp - out
+
 # Output that's lost to a full disk isn't taken for a whole dictionary.
 if [ -w /dev/full ]; then
   expect_exit 3 sh -c '"$PROGRAM" write dictionary.txt > /dev/full'
