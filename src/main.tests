@@ -1,4 +1,5 @@
 // These tests run the real main on a simulated machine.
+import shlex
 import sim
 import server/scenarios {
   CommandResult, check_all_or_nothing, check_concurrent, read_file, read_file_bytes, run_command,
@@ -1007,6 +1008,7 @@ table Piece       | bytes: [u8]                    | is_text: Bool {
   entry           | "MÃE | BR | > | D.nariz.toque" | true
   byte_order_mark | "\u{feff}"                     | true
   replacement     | "\u{fffd}"                     | true
+  private_use     | "\u{10fee1}"                   | true
   latin_1         | [0xc3]                         | false
   cut_short       | [0xe2, 0x80]                   | false
   stray_end       | ['A', 0x80]                    | false
@@ -1036,6 +1038,32 @@ test "every command names just the lines that aren't UTF-8, once each and in ord
         expect outcome == CommandResult { exit_code: 2, stderr }
         expect read_file_bytes("words") == contents
       }
+    }
+  })
+}
+
+test "named words are printed as typed, or else just those that aren't UTF-8 are refused" (
+  words: List<List<Piece>>,
+) with scenarios {
+  var arguments = List<Text>(), stdout = "no pairs\n", stderr = ""
+  for index, pieces in words {
+    typed = concat(["word{index}:", pieces.flat_map(piece => copy piece.bytes)])
+    arguments.push(system.decode_file_name(typed))  // The host escapes each argument like this.
+    stdout.add("no sign in BR: {typed.utf8_lossy()}\n")
+    if pieces.any(piece => not piece.is_text) {
+      stderr.add("signs: named word {index + 1}: it isn't UTF-8 text\n")
+    }
+  }
+
+  with_dictionary(short, () => {
+    outcome = run_command("lesson words {shlex.join(arguments)}")
+    if stderr.is_empty() {
+      expect outcome == CommandResult { stdout }
+    } else {
+      expect outcome == CommandResult { exit_code: 2, stderr }
+
+      // A wrong command line is refused before the file is looked at.
+      expect run_command("lesson --each missing {shlex.join(arguments)}") == outcome
     }
   })
 }
