@@ -91,5 +91,7 @@
   the first spelling in which it was named: `left out` if the class has a sign for it, and otherwise
   `no sign in` the class's region. Neither is a failure.
 - `--region` takes a code as the notation has it, so `sp` is refused. `--count` has no upper limit.
-- A named word is printed as it was typed, even one that no entry could have, such as an empty one.
-  A word that starts with a dash goes after `--`.
+- A named word that's UTF-8 is printed as it was typed, even one that no entry could have, such as an
+  empty one. A word that starts with a dash goes after `--`.
+- A named word that isn't UTF-8 is a wrong command line, so the dictionary isn't read. Each such word
+  gets a message, in order, with its number among the named words. A file's name needn't be UTF-8.

@@ -89,7 +89,8 @@ for another's, so **a lesson can still miss a way to cover all three features.**
 
 It exits with 1 for mistakes in the dictionary, a disagreement with the old reader or a bad line
 from the old writer, with 2 for a wrong command line or a file that can't be read or saved, and with
-3 if output was lost. A file that isn't UTF-8 also gives 2, with a message for each line that isn't.
+3 if output was lost. A file that isn't UTF-8 also gives 2, with a message for each line that isn't,
+and so do named words, with a message for each word that isn't.
 If the Python code crashes, it exits with 101, and nothing is written.
 
 ## What's proved

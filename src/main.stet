@@ -189,7 +189,9 @@ fn run(command: Command) -> Text {
 
   claim if succeeds and command is :lesson(file, words, lesson) {
     any read_text(path) returned text {
-      path == file.path() and result == report.lesson(dictionary.read(text), lesson.request(words))
+      path == file.path()
+        and result
+          == report.lesson(dictionary.read(text), lesson.request(encoding.decode_words(words)))
     }
   }
 
@@ -202,7 +204,10 @@ fn run(command: Command) -> Text {
     :swap(file, _) => swap.dictionary_text(read_text(file.path()))
     :duplicates(file) => report.duplicates(read_entries(file))
     :pairs(file) => report.near_matches(read_entries(file))
-    :lesson(file, words, lesson) => report.lesson(read_entries(file), lesson.request(words))
+    :lesson(file, words, lesson) => {
+      request = lesson.request(encoding.decode_words(words))
+      report.lesson(read_entries(file), request)
+    }
     :check(file) => report.agreement(crosscheck.read(read_text(file.path())))
     :write(file, write) if write.in_place => {
       change_in_place(file.path(), :write(write.shorthand))
@@ -238,8 +243,8 @@ fn main() -> u8 {
       and file_changes.Snapshot.replace_if_unchanged never called
   }
 
-  // Nor does anything carry on with a file that isn't UTF-8.
-  claim if encoding.decode failed _ {
+  // Nor does anything carry on with a file or a named word that isn't UTF-8.
+  claim if encoding.decode failed _ or encoding.decode_words failed _ {
     result == 2
       and io.with_stdout never called
       and file_changes.Snapshot.replace_if_unchanged never called
@@ -253,6 +258,7 @@ fn main() -> u8 {
       rewrite.Miswritten(_) =>
         io.report(1, "signs: the old writer changed an entry, so nothing was written")
       encoding.NotUtf8(e) => report_problems(2, e.messages())
+      encoding.WordsNotUtf8(e) => report_problems(2, e.messages())
       io.Error(e) => io.report(2, "signs: {e}")
     }
   }
