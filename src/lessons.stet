@@ -174,13 +174,11 @@ fn take_in_rounds(class: [Entry], parts: [List<Pair>], rounds: Int) -> List<Pair
   var taken = Taken {}, next = List.filled(parts.size, Size(0))
   for round in 0..rounds {
     invariant taken.pairs == after_rounds(class, parts, round) and taken.is_indexed(class)
-    invariant next.size == parts.size
     invariant every at, part in parts { is_used_up_to(class, taken.pairs, part, next[at]) }
 
     before = taken.pairs.size
     for turn, part in parts {
       invariant taken.pairs == after_turns(class, parts[..turn], after_rounds(class, parts, round))
-      invariant taken.is_indexed(class) and next.size == parts.size
       invariant every at, each in parts { is_used_up_to(class, taken.pairs, each, next[at]) }
 
       taken.take_next(class, part, edit next[turn])
