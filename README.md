@@ -89,9 +89,8 @@ for another's, so **a lesson can still miss a way to cover all three features.**
 
 It exits with 1 for mistakes in the dictionary, a disagreement with the old reader or a bad line
 from the old writer, with 2 for a wrong command line or a file that can't be read or saved, and with
-3 if output was lost. A file that isn't UTF-8 also gives 2, with a message for each line that isn't,
-and so do named words, with a message for each word that isn't.
-If the Python code crashes, it exits with 101, and nothing is written.
+3 if output was lost. A file or a named word that isn't UTF-8 also gives 2, with a message for each
+such line or word. If the Python code crashes, it exits with 101, and nothing is written.
 
 ## What's proved
 - **Reading.** A dictionary is accepted just when it follows the notation, as src/grammar.stet
@@ -99,7 +98,9 @@ If the Python code crashes, it exits with 101, and nothing is written.
   region, hand, mark and steps that are written on it (src/spelling.stet).
 - **Encoding.** Decoding a file fails just when it isn't UTF-8, and finds just the lines that aren't,
   once each and in order. The command then exits with 2, with no output and no change to the file.
-  Printing a message for each of those lines is only tested.
+  Printing a message for each of those lines is only tested. Decoding the named words also fails
+  just when one isn't UTF-8, with that exit code and no output, and otherwise gives them as they were
+  typed. Which words its messages name is only tested.
 - **Shorthand.** Each form expands to the steps that the notation defines, so two ways of writing
   the same steps expand identically, wherever they are in an entry.
 - **Swapping.** A swap exchanges the `<` or `>` in each HAND, and those in an unmarked entry's steps,
@@ -108,25 +109,28 @@ If the Python code crashes, it exits with 101, and nothing is written.
   `pairs` find the same, and `lesson` prints the same. Every valid dictionary can be swapped, the
   result is valid too, and swapping that restores the text byte for byte.
 - **Comparing.** Two entries are a contrasting pair only if exactly one feature differs, and entries
-  of different regions are never duplicates. Each row of the table above holds exactly, with only
-  the unmarked left-handed entries mirrored. Signs with different numbers of steps, or different
-  hands at rest, are never related.
+  of different regions are never duplicates. Each row of the table above holds exactly, with its
+  exception, and with only the unmarked left-handed entries mirrored. Signs with different numbers
+  of steps, or different hands at rest, are never related. Two marked entries whose right and left
+  hands do the same, as `expand` lists them, are never a contrasting pair.
 - **Searching.** The search finds every two entries that the table relates, and no others, and
   `duplicates` and `pairs` print a line for each.
 - **Lessons.** A class's signs are just the ones described above. Each pair that's picked is a
   contrasting pair of those signs, fits any feature and words that were asked for, and gets a line.
   No word or sign is in two pairs of the whole lesson. There are at most N pairs, or N for each
   feature with `--each`, and fewer only if every other such pair would repeat a word or a sign.
-  The order is only tested: that the easiest pairs come first, that an earlier part gets first
-  choice, and that the parts are printed in order, each with only its own feature's pairs. So are
-  the warnings and the lines for named words.
+  The parts pick in rounds, and raising N never takes a pair out.
+  The order is only tested: that the easiest pairs come first, that the part with the fewest
+  candidates picks first, and that the parts are printed in order, each with only its own feature's
+  pairs. So are the warnings, an empty part's message and the lines for named words.
 - **Checking.** `check` succeeds only if the old reader was given the file's text and found the same
   entries. After a disagreement or a bad rewrite, the command reports a problem and exits with 1,
   with no output and no change to the file. Putting the entries in the old reader's form, to compare
   them, is only tested.
 - **Writing.** `write` keeps every comment unchanged and on its line, whatever the old writer
-  returns. No file is changed except by `write --in-place`, which replaces the file that it read
-  with a rewrite that passed the checks below.
+  returns. No file is changed except by `--in-place`, which replaces the file that it read:
+  for `write`, with a rewrite that passed the checks below, and for `swap`, with just what `swap`
+  would print. So two in-place swaps that succeed restore it.
 - **Crashes.** No index or sum in this program's Stet code goes out of range, whatever the file
   holds. That leaves out a counter's overflow, running out of memory, and crashes in libraries or in
   the Python code. That `lesson` never crashes when it looks up a sign's other meanings is only
@@ -141,8 +145,9 @@ Several of those rules depend on three things that are only tested:
 ## What's checked on every run
 `write` stops unless both readers agree on the dictionary, the old writer's lines hold no `#` or
 line feed, and both readers then find those same entries in the rewrite. That's how it never changes
-or loses an entry, adds or loses a mark, or changes a lesson. Nothing is proved about the Python
-code, so it's only tested that `check` and `write` succeed on a valid dictionary.
+or loses an entry, adds or loses a mark, or changes a lesson. `swap --in-place` also stops unless
+both readers agree on the dictionary. Nothing is proved about the Python code, so it's only tested
+that `check`, `write` and `swap --in-place` succeed on a valid dictionary.
 
 ## What's only tested
 Besides the limits above:
@@ -154,7 +159,7 @@ Besides the limits above:
   any character that can't be seen.
 - The old writer spells out both hands, or abbreviates them with `--shorthand`.
 - `write` keeps blank lines, line endings and the layout around an entry.
-- A crash or a failing disk leaves either the old file or the new one, and `write --in-place` gives
+- A crash or a failing disk leaves either the old file or the new one, and `--in-place` gives
   way to an editor's save, apart from the last instant that NOTES.md describes.
 - Every command works on 15,000 entries, where the matches and lessons are compared with a separate
   model's. So are the lessons of 200 small, crowded dictionaries, with and without `--each`.

@@ -89,6 +89,7 @@ pub fn pick(class: [Entry], request: Request) -> Picked {
     }
   }
 
+  // The pairs are just those that the rounds give.
   claim is_permutation(
     result.pairs,
     after_rounds(class, parts_in_turn(class, request.focus, request.words), request.count),
