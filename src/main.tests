@@ -5,13 +5,11 @@ import server/scenarios {
   CommandResult, check_all_or_nothing, check_concurrent, read_file, read_file_bytes, run_command,
   start_command, write_file,
 }
+import ./commands/dictionaries { directions, exchanged, long, samples, short }
 import ./generated
-import ./signs
-
-const samples: [u8] = embed "../samples/dictionary.txt"
 
 // Runs a test's commands on a machine where the file `words` holds this dictionary.
-fn with_dictionary(contents: [u8], scene: fn()) {
+pub fn with_dictionary(contents: [u8], scene: fn()) {
   scenarios.run(main, autostart: false, () => {
     write_file("words", contents)
     scene()
@@ -141,8 +139,6 @@ test "the samples' near matches are listed by feature" with scenarios {
   })
 }
 
-const directions = "ESQUERDA | BR | >! | L.neutro.reto<\nDIREITA | BR | <! | L.neutro.reto>\n"
-
 test "ESQUERDA and a left-handed DIREITA are a contrasting pair once they're marked"
     with scenarios {
   stdout = "contrasting pair, by movement: ESQUERDA (BR, line 1) and DIREITA (BR, line 2)\n"
@@ -163,19 +159,6 @@ test "a marked entry can have the same sign as an unmarked one" with scenarios {
   })
 }
 
-const exchanged = """
-  ABRIR | BR | >! | = B.neutro>.toque
-  LIVRO | BR | <! | = B.neutro<.toque
-  PORTA | BR | > | = B.ombro>.toque
-  PASSAR | BR | > | 5.peito>.reto< & 5.peito<.reto<
-  VENTO | BR | <! | 5.peito<.reto< & 5.peito>.reto<
-  FRIO | BR | > | = S.olho>.torce
-  ESCURO | BR | > | = S.olho<.torce
-  ONDA | SP | >! | = C.orelha>.cima
-  ONDA | SP | <! | = C.orelha<.cima
-
-  """
-
 test "a marked sign doesn't contrast with itself made by the other hands" with scenarios {
   stdout = """
     contrasting pair, by place: ABRIR (BR, line 1) and PORTA (BR, line 3)
@@ -187,19 +170,6 @@ test "a marked sign doesn't contrast with itself made by the other hands" with s
   with_dictionary(exchanged, () => {
     expect run_command("pairs words") == CommandResult { stdout }
     expect run_command("duplicates words") == CommandResult {}
-  })
-}
-
-test "nor is that taught in a lesson, or counted as a candidate" with scenarios {
-  stdout = """
-    1. ABRIR (BR, line 1) and PORTA (BR, line 3), by place: neutro> vs ombro>
-    2. FRIO (BR, line 6) and ESCURO (BR, line 7), by place: olho> vs olho<
-
-    """
-  with_dictionary(exchanged, () => {
-    expect run_command("lesson words") == CommandResult { stdout }
-    expect run_command("lesson words vento --each").stdout
-      == "handshape:\nno pairs\nplace:\nno pairs\nmovement:\nno pairs\nleft out: vento\n"
   })
 }
 
@@ -248,569 +218,12 @@ test "nor does it make a word contrast with itself" with scenarios {
   })
 }
 
-test "a lesson has the pairs with the fewest changes first, and then the shortest" with scenarios {
-  text = """
-    UM | BR | > | A.testa.toque ; B.testa.cima
-    DOIS | BR | > | C.testa.toque ; D.testa.cima
-    APRENDER | BR | > | C.testa.fecha *2
-    SÁBADO | BR | > | C.boca.fecha ; C.boca.fecha
-    PESO | BR | > | = 5.ombro>.baixo
-    CHORAR | BR | < | = 5.olho<.baixo
-
-    """
-  stdout = """
-    1. PESO (BR, line 5) and CHORAR (BR, line 6), by place: ombro> vs olho>
-    2. ESQUERDA (BR, line 7) and DIREITA (BR, line 8), by movement: reto< vs reto>
-    3. APRENDER (BR, line 3) and SÁBADO (BR, line 4), by place: testa vs boca
-    4. UM (BR, line 1) and DOIS (BR, line 2), by handshape: A vs C, B vs D
-
-    """
-  with_dictionary(text + directions, () => {
-    expect run_command("lesson words") == CommandResult { stdout }
-    expect read_file("words") == text + directions
-  })
-}
-
-const regional = """
-  DESCULPA | BR | > | Y.queixo.toque
-  TRISTE | BR | > | Y.queixo.baixo
-  Triste | SP | > | Y.peito.baixo
-  AZAR | RJ | > | Y.nariz.baixo
-  MEDO | BR | > | 5.peito.baixo
-  BOBO | SP | > | Y.queixo.torce
-
-  """
-
-test "a class uses its own sign for a word, or else the national one" with scenarios {
-  stdout = """
-    1. DESCULPA (BR, line 1) and BOBO (SP, line 6), by movement: toque vs torce
-    2. Triste (SP, line 3) and MEDO (BR, line 5), by handshape: Y vs 5
-
-    """
-  national = "1. DESCULPA (BR, line 1) and TRISTE (BR, line 2), by movement: toque vs baixo\n"
-  with_dictionary(regional, () => {
-    expect run_command("lesson words --region SP") == CommandResult { stdout }
-    expect run_command(each("lesson words", "lesson words --region BR", "lesson words --region TO"))
-      == CommandResult { stdout: national }
-  })
-}
-
-test "--by keeps one feature's pairs, before any is taken" with scenarios {
-  text = """
-    UM | BR | > | A.boca.abre
-    DOIS | BR | > | B.boca.abre
-    TRÊS | BR | > | A.nariz.abre
-    QUATRO | BR | > | A.boca.fecha
-
-    """
-  (feature, stdout) = each(
-    ("handshape", "1. UM (BR, line 1) and DOIS (BR, line 2), by handshape: A vs B\n"),
-    ("place", "1. UM (BR, line 1) and TRÊS (BR, line 3), by place: boca vs nariz\n"),
-    ("movement", "1. UM (BR, line 1) and QUATRO (BR, line 4), by movement: abre vs fecha\n"),
-  )
-
-  with_dictionary(text, () => {
-    expect run_command("lesson words --by {feature}") == CommandResult { stdout }
-  })
-}
-
-test "a lesson stops at ten pairs, or at any other count" with scenarios {
-  (option, count) = each(
-    ("", 10),
-    ("--count 1", 1),
-    ("--count 011", 11),
-    ("--count +3", 3),
-    ("--count 13", 12),
-    ("--count 99999999999999999999999", 12),
-  )
-
-  text = signs.Handshape.all.map(shape => "{shape.code} | BR | > | {shape.code}.boca.abre\n")
-  with_dictionary(text.join(""), () => {
-    lines = run_command("lesson words {option}").stdout.lines().map(line => copy line)
-    expect lines.size == count
-    expect lines[count - 1].starts_with("{count}. ")
-    expect run_command("lesson words --each {option}").stdout
-      == "handshape:\n{lines.join("\n")}\nplace:\nno pairs\nmovement:\nno pairs\n"
-  })
-}
-
-test "each named word that's in no pair is listed once, as it was first named" with scenarios {
-  stdout = """
-    1. DESCULPA (BR, line 1) and BOBO (SP, line 6), by movement: toque vs torce
-    left out: medo
-    no sign in SP: Azar
-
-    """
-  with_dictionary(regional, () => {
-    expect run_command("lesson words medo Azar BOBO MEDO azar --region SP --count 1")
-      == CommandResult { stdout }
-  })
-}
-
-test "so are those of a lesson with no pairs" with scenarios {
-  text = """
-    VERDE | BR | > | V.queixo.frente
-    verde | BR | > | V.queixo.torce
-    TRISTE | SP | > | Y.queixo.frente
-
-    """
-  stdout = "no pairs\nleft out: VERDE\nno sign in BR: TRISTE\n"
-  with_dictionary(text, () => {
-    expect run_command("lesson words VERDE TRISTE") == CommandResult { stdout }
-  })
-}
-
-test "each pair has a named word, however its case and apostrophe were typed" with scenarios {
-  text = """
-    BICICLETA | BR | > | ~ S.neutro>.frente *2
-    TRABALHAR | BR | > | ~ L.neutro>.frente *2
-    ESCADA | BR | > | ~ S.neutro>.cima *2
-    CAIXA-D'ÁGUA | BR | > | B.neutro.frente / C.neutro
-    TANQUE | BR | > | B.neutro.baixo & C.neutro.abre
-    SIM | BR | > | S.neutro.cima
-    NÃO | BR | > | S.neutro.torce
-
-    """
-  stdout = """
-    1. BICICLETA (BR, line 1) and ESCADA (BR, line 3), by movement: frente vs cima
-    2. CAIXA-D'ÁGUA (BR, line 4) and TANQUE (BR, line 5), by movement: frente vs baixo, parado vs abre
-
-    """
-  with_dictionary(text, () => {
-    expect run_command("lesson words caixa-d’água bicicleta --by movement")
-      == CommandResult { stdout }
-  })
-}
-
-test "a lesson warns of a sign's other meanings, and uses no word up by that" with scenarios {
-  text = """
-    APRENDER | BR | > | C.testa.fecha
-    SÁBADO | BR | > | C.boca.fecha
-    LARANJA | BR | > | C.boca.fecha & -
-    laranja | BR | < | C.boca.fecha
-    OUVIR | BR | > | C.orelha>.fecha
-    AULA | BR | > | C.testa.fecha
-    SÁBADO | BR | > | S.barriga.torce
-    FOME | BR | > | B.barriga.torce
-    LARANJA | BR | > | O.barriga.torce
-    DOMINGO | RJ | > | C.boca.fecha
-
-    """
-  stdout = """
-    1. APRENDER (BR, line 1) and SÁBADO (BR, line 2), by place: testa vs boca
-       same sign as APRENDER: AULA (BR, line 6)
-       same sign as SÁBADO: LARANJA (BR, line 3)
-    2. FOME (BR, line 8) and LARANJA (BR, line 9), by handshape: B vs O
-
-    """
-  with_dictionary(text, () => {
-    expect run_command("lesson words") == CommandResult { stdout }
-  })
-}
-
-test "a warning may name the pair's other word, but no sign that the class has replaced"
-    with scenarios {
-  text = """
-    TRÊS | BR | > | A.olho>.abre
-    UM | BR | > | A.olho>.abre
-    DOIS | BR | > | B.olho>.abre
-    Dois | BR | < | A.olho<.abre
-    TRÊS | SP | > | C.boca.fecha
-
-    """
-  stdout = """
-    1. UM (BR, line 2) and DOIS (BR, line 3), by handshape: A vs B
-       same sign as UM: Dois (BR, line 4)
-
-    """
-  with_dictionary(text, () => {
-    expect run_command("lesson words --region SP") == CommandResult { stdout }
-  })
-}
-
-const all_features = """
-  DESCULPA | BR | > | Y.queixo.toque
-  TRISTE | BR | > | Y.queixo.baixo
-  APRENDER | BR | > | C.testa.fecha *2
-  SÁBADO | BR | > | C.boca.fecha *2
-  LARANJA | BR | > | C.boca.fecha ; C.boca.fecha
-  BICICLETA | BR | > | ~ S.neutro>.frente *2
-  TRABALHAR | BR | > | ~ L.neutro>.frente *2
-  FAMÍLIA | BR | > | = F.neutro>.arco<
-  REUNIÃO | BR | < | = R.neutro<.arco>
-  ESQUERDA | BR | >! | L.neutro.reto<
-  DIREITA | BR | <! | L.neutro.reto>
-
-  """
-
-test "--each gives a part for each feature, and numbers the pairs straight through" with scenarios {
-  stdout = """
-    handshape:
-    1. FAMÍLIA (BR, line 8) and REUNIÃO (BR, line 9), by handshape: F vs R
-    2. BICICLETA (BR, line 6) and TRABALHAR (BR, line 7), by handshape: S vs L
-    place:
-    3. APRENDER (BR, line 3) and SÁBADO (BR, line 4), by place: testa vs boca
-       same sign as SÁBADO: LARANJA (BR, line 5)
-    movement:
-    4. DESCULPA (BR, line 1) and TRISTE (BR, line 2), by movement: toque vs baixo
-    5. ESQUERDA (BR, line 10) and DIREITA (BR, line 11), by movement: reto< vs reto>
-
-    """
-  with_dictionary(all_features, () => {
-    expect run_command("lesson words --each") == CommandResult { stdout }
-  })
-}
-
-test "--count limits each part" with scenarios {
-  stdout = """
-    handshape:
-    1. FAMÍLIA (BR, line 8) and REUNIÃO (BR, line 9), by handshape: F vs R
-    place:
-    2. APRENDER (BR, line 3) and SÁBADO (BR, line 4), by place: testa vs boca
-       same sign as SÁBADO: LARANJA (BR, line 5)
-    movement:
-    3. DESCULPA (BR, line 1) and TRISTE (BR, line 2), by movement: toque vs baixo
-
-    """
-  with_dictionary(all_features, () => {
-    expect run_command("lesson words --each --count 1") == CommandResult { stdout }
-  })
-}
-
-test "named words apply to every part, and those in no part are listed once at the end"
-    with scenarios {
-  stdout = """
-    handshape:
-    1. BICICLETA (BR, line 6) and TRABALHAR (BR, line 7), by handshape: S vs L
-    place:
-    no pairs
-    movement:
-    2. DESCULPA (BR, line 1) and TRISTE (BR, line 2), by movement: toque vs baixo
-    no sign in BR: gato
-    left out: direita
-
-    """
-  with_dictionary(all_features, () => {
-    expect run_command("lesson words gato direita bicicleta Triste --each --count 1")
-      == CommandResult { stdout }
-  })
-}
-
-const no_place = """
-  BICICLETA | BR | > | ~ S.neutro>.frente *2
-  TRABALHAR | BR | > | ~ L.neutro>.frente *2
-  DESCULPA | BR | > | Y.queixo.toque
-  TRISTE | BR | > | Y.queixo.baixo
-
-  """
-
-test "a part with no pair says so" with scenarios {
-  stdout = """
-    handshape:
-    1. BICICLETA (BR, line 1) and TRABALHAR (BR, line 2), by handshape: S vs L
-    place:
-    no pairs
-    movement:
-    2. DESCULPA (BR, line 3) and TRISTE (BR, line 4), by movement: toque vs baixo
-
-    """
-  with_dictionary(no_place, () => {
-    expect run_command("lesson words --each") == CommandResult { stdout }
-  })
-}
-
-test "so do all three, for a dictionary with no entries" with scenarios {
-  stdout = """
-    handshape:
-    no pairs
-    place:
-    no pairs
-    movement:
-    no pairs
-    no sign in BR: casa
-
-    """
-  with_dictionary("# no entries yet\n", () => {
-    expect run_command("lesson words casa --each") == CommandResult { stdout }
-  })
-}
-
-test "the region applies to every part" with scenarios {
-  text = """
-    DESCULPA | BR | > | Y.queixo.toque
-    TRISTE | BR | > | Y.queixo.baixo
-    Triste | SP | > | 5.peito.cima
-    MEDO | BR | > | 5.barriga.cima
-    FAMÍLIA | BR | > | = F.neutro>.arco<
-    REUNIÃO | RJ | > | = R.neutro>.arco<
-    VERDE | SP | > | V.nariz.frente
-    VER | BR | > | V.nariz.torce
-
-    """
-  stdout = """
-    handshape:
-    no pairs
-    place:
-    1. Triste (SP, line 3) and MEDO (BR, line 4), by place: peito vs barriga
-    movement:
-    2. VERDE (SP, line 7) and VER (BR, line 8), by movement: frente vs torce
-
-    """
-  with_dictionary(text, () => {
-    expect run_command("lesson words --each --region SP") == CommandResult { stdout }
-  })
-}
-
-test "a short part makes no other longer" with scenarios {
-  text = """
-    FAMÍLIA | BR | > | = F.neutro>.arco<
-    REUNIÃO | BR | > | = R.neutro>.arco<
-    BICICLETA | BR | > | ~ S.neutro>.frente
-    TRABALHAR | BR | > | ~ L.neutro>.frente
-    UM | BR | > | A.testa.toque ; B.testa.cima
-    DOIS | BR | > | C.testa.toque ; D.testa.cima
-
-    """
-  stdout = """
-    handshape:
-    1. FAMÍLIA (BR, line 1) and REUNIÃO (BR, line 2), by handshape: F vs R
-    2. BICICLETA (BR, line 3) and TRABALHAR (BR, line 4), by handshape: S vs L
-    place:
-    no pairs
-    movement:
-    no pairs
-
-    """
-  with_dictionary(text, () => {
-    expect run_command("lesson words --each --count 2") == CommandResult { stdout }
-  })
-}
-
-test "a later part passes over a word that an earlier one has, even with another sign"
-    with scenarios {
-  text = """
-    UM | BR | > | A.boca.abre
-    DOIS | BR | > | B.boca.abre
-    Um | BR | > | C.testa.toque
-    TRÊS | BR | > | C.nariz.toque
-    QUATRO | BR | > | D.peito.cima *2
-    CINCO | BR | > | D.queixo.cima *2
-    Dois | BR | > | E.barriga.torce
-    SEIS | BR | > | E.barriga.tras
-
-    """
-  stdout = """
-    handshape:
-    1. UM (BR, line 1) and DOIS (BR, line 2), by handshape: A vs B
-    place:
-    2. QUATRO (BR, line 5) and CINCO (BR, line 6), by place: peito vs queixo
-    movement:
-    no pairs left: try --by movement
-
-    """
-  with_dictionary(text, () => {
-    expect run_command("lesson words --each --count 1") == CommandResult { stdout }
-  })
-}
-
-test "and over a sign that an earlier one has, even for another word or hand" with scenarios {
-  text = """
-    UM | BR | > | A.olho>.abre
-    DOIS | BR | > | A.boca.abre
-    TRÊS | BR | < | A.olho<.abre
-    QUATRO | BR | > | A.olho>.fecha
-
-    """
-  stdout = """
-    handshape:
-    no pairs
-    place:
-    1. UM (BR, line 1) and DOIS (BR, line 2), by place: olho> vs boca
-       same sign as UM: TRÊS (BR, line 3)
-    movement:
-    no pairs left: try --by movement
-    left out: quatro
-
-    """
-  with_dictionary(text, () => {
-    expect run_command("lesson words um quatro --each") == CommandResult { stdout }
-  })
-}
-
-test "a pair that didn't fit in its part uses nothing up" with scenarios {
-  text = """
-    UM | BR | > | A.boca.abre
-    DOIS | BR | > | B.boca.abre
-    TRÊS | BR | > | C.testa.toque
-    QUATRO | BR | > | D.testa.toque
-    CINCO | BR | > | C.nariz.toque
-    SEIS | BR | > | C.queixo.toque
-
-    """
-  stdout = """
-    handshape:
-    1. UM (BR, line 1) and DOIS (BR, line 2), by handshape: A vs B
-    place:
-    2. TRÊS (BR, line 3) and CINCO (BR, line 5), by place: testa vs nariz
-    movement:
-    no pairs
-
-    """
-  with_dictionary(text, () => {
-    expect run_command("lesson words --each --count 1") == CommandResult { stdout }
-  })
-}
-
-const contested = """
-  CASA | BR | > | B.testa.toque
-  MESA | BR | > | C.boca.cima
-  GATO | BR | > | D.queixo.abre
-  PAI | BR | > | L.testa.toque
-  SOL | BR | > | S.boca.cima
-  LUA | BR | > | V.queixo.abre
-  RIO | BR | > | C.nariz.cima
-  MAR | BR | > | D.queixo.fecha
-
-  """
-
-test "each part takes one pair before any takes a second" with scenarios {
-  stdout = """
-    handshape:
-    1. CASA (BR, line 1) and PAI (BR, line 4), by handshape: B vs L
-    place:
-    2. MESA (BR, line 2) and RIO (BR, line 7), by place: boca vs nariz
-    movement:
-    3. GATO (BR, line 3) and MAR (BR, line 8), by movement: abre vs fecha
-
-    """
-  with_dictionary(contested, () => {
-    expect run_command("lesson words casa mesa gato --each") == CommandResult { stdout }
-  })
-}
-
-test "a part whose candidates were all used up says so" with scenarios {
-  stdout = """
-    handshape:
-    1. MESA (BR, line 2) and SOL (BR, line 5), by handshape: C vs S
-    place:
-    no pairs left: try --by place
-    movement:
-    no pairs
-    left out: rio
-
-    """
-  with_dictionary(contested, () => {
-    expect run_command("lesson words mesa rio --each") == CommandResult { stdout }
-  })
-}
-
-test "the parts with fewer candidates pick first" with scenarios {
-  text = """
-    AMIGO | BR | > | A.boca.toque
-    BOLA | BR | > | B.boca.toque
-    CHAVE | BR | > | A.testa.toque
-    DOCE | BR | > | B.boca.baixo
-    ESCOLA | BR | > | L.peito.cima
-    FESTA | BR | > | S.peito.cima
-
-    """
-  stdout = """
-    handshape:
-    1. ESCOLA (BR, line 5) and FESTA (BR, line 6), by handshape: L vs S
-    place:
-    2. AMIGO (BR, line 1) and CHAVE (BR, line 3), by place: boca vs testa
-    movement:
-    3. BOLA (BR, line 2) and DOCE (BR, line 4), by movement: toque vs baixo
-
-    """
-  with_dictionary(text, () => {
-    expect run_command("lesson words --each --count 1") == CommandResult { stdout }
-  })
-}
-
-test "and they do in every round, though they're printed in the usual order" with scenarios {
-  text = """
-    PAI | BR | > | A.testa.toque
-    MÃE | BR | > | A.boca.toque
-    SOL | BR | > | C.nariz.cima
-    LUA | BR | > | C.peito.cima
-    MAR | BR | > | D.nariz.cima
-    RIO | BR | > | V.queixo.abre
-    TIO | BR | > | B.testa.toque
-    CÉU | BR | > | L.queixo.abre
-
-    """
-  stdout = """
-    handshape:
-    1. SOL (BR, line 3) and MAR (BR, line 5), by handshape: C vs D
-    2. RIO (BR, line 6) and CÉU (BR, line 8), by handshape: V vs L
-    place:
-    3. PAI (BR, line 1) and MÃE (BR, line 2), by place: testa vs boca
-    movement:
-    no pairs
-
-    """
-  with_dictionary(text, () => {
-    expect run_command("lesson words --each") == CommandResult { stdout }
-  })
-}
-
-test "--each with --by is a wrong command line" with scenarios {
-  options = each("--each --by place", "--by handshape --each")
-  with_dictionary(no_place, () => {
-    refused = run_command("lesson words {options}")
-    expect (refused.exit_code, refused.stdout) == (2, "")
-    expect refused.stderr.contains("--each can't be used with --by")
-  })
-}
-
-test "a mistake in another region's entry stops a lesson too" with scenarios {
-  stderr = "signs: line 7: expected a movement, but found \"puxa\"\n"
-  with_dictionary(regional + "GATO | RJ | > | F.boca.puxa\n", () => {
-    expect run_command("lesson words --region SP") == CommandResult { exit_code: 1, stderr }
-  })
-}
-
-test "a dictionary with no contrasting pair has no lesson" with scenarios {
-  text = each("", "VERDE | BR | > | V.queixo.frente\nverde | BR | > | V.queixo.torce\n")
-  with_dictionary(text, () => {
-    expect run_command("lesson words") == CommandResult { stdout: "no pairs\n" }
-  })
-}
-
-test "a lesson's wrong option exits with 2" with scenarios {
-  option = each(
-    "--region XX",
-    "--region sp",
-    "--region=",
-    "--region",
-    "--by hand",
-    "--by Place",
-    "--count 0",
-    "--count 00",
-    "--count -1",
-    "--count 1.5",
-    "--count 1e3",
-    "--count ten",
-    "--count=",
-    "--count +",
-    "--count -99999999999999999999",
-  )
-  with_dictionary(regional, () => {
-    refused = run_command("lesson words {option}")
-    expect (refused.exit_code, refused.stdout) == (2, "")
-  })
-}
-
 test "the old reader agrees about the samples" with scenarios {
   with_dictionary(samples, () => {
     expect run_command("check words")
       == CommandResult { stdout: "Both readers agree on 21 entries.\n" }
   })
 }
-
-const short = "CASA | BR | > | = B.peito.toque  # note\n"
-const long = "CASA | BR | > | B.peito.toque & B.peito.toque  # note\n"
 
 test "write only changes the file when it's asked to" with scenarios {
   with_dictionary(short, () => {
