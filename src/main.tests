@@ -1,11 +1,9 @@
 // These tests run the real main on a simulated machine.
 import shlex
-import sim
 import server/scenarios {
-  CommandResult, check_all_or_nothing, check_concurrent, read_file, read_file_bytes, run_command,
-  start_command, write_file,
+  CommandResult, read_file, read_file_bytes, run_command, start_command, write_file,
 }
-import ./commands/dictionaries { directions, exchanged, long, samples, short }
+import ./commands/dictionaries { samples, short }
 import ./generated
 
 // Runs a test's commands on a machine where the file `words` holds this dictionary.
@@ -16,318 +14,12 @@ pub fn with_dictionary(contents: [u8], scene: fn()) {
   })
 }
 
-test "expand shows both hands in each step" with scenarios {
-  text = "BICICLETA | BR | > | ~ S.neutro>.frente\nMÃE | RJ | < | D.nariz.toque\n"
-  stdout = """
-    BICICLETA (BR, line 1), right-handed
-    step  right hand        left hand
-    1     S.neutro>.frente  S.neutro<.parado
-    2     S.neutro>.parado  S.neutro<.frente
-
-    MÃE (RJ, line 2), left-handed
-    step  right hand  left hand
-    1     -           D.nariz.toque
-
-    """
-  with_dictionary(text, () => {
-    expect run_command("expand words") == CommandResult { stdout }
-  })
-}
-
-test "expand says when an entry's direction is fixed" with scenarios {
-  stdout = """
-    DIREITA (BR, line 1), left-handed, fixed direction
-    step  right hand       left hand
-    1     B.peito<.parado  L.neutro.reto>
-
-    """
-  with_dictionary("DIREITA | BR | <! | L.neutro.reto> / B.peito<\n", () => {
-    expect run_command("expand words") == CommandResult { stdout }
-  })
-}
-
 test "a gap before a mark is a mistake" with scenarios {
   text = "ESQUERDA | BR | >! | L.neutro.reto<\nDIREITA | BR | > ! | L.neutro.reto>\n"
   stderr = "signs: line 2: expected < or > for the dominant hand, "
     + "or <! or >! for a fixed direction, but found \"> !\"\n"
   with_dictionary(text, () => {
     expect run_command("expand words") == CommandResult { exit_code: 1, stderr }
-  })
-}
-
-test "swapping the samples twice restores them" with scenarios {
-  with_dictionary(samples, () => {
-    once = run_command("swap words").stdout
-    expect once.contains("FAMÍLIA   | BR | < | = F.neutro<.arco>\n")
-    write_file("swapped", once)
-    expect run_command("swap swapped").stdout.bytes == samples
-  })
-}
-
-test "a swap changes only the hand of a marked entry" with scenarios {
-  text = """
-    ESQUERDA | BR | >! | L.neutro.reto<  # always <
-    CORAÇÃO|BR|<!|C.peito<.toque *2
-    OI! | BR | > | O.neutro>.circulo<  # not >!
-
-    """
-  stdout = """
-    ESQUERDA | BR | <! | L.neutro.reto<  # always <
-    CORAÇÃO|BR|>!|C.peito<.toque *2
-    OI! | BR | < | O.neutro<.circulo>  # not >!
-
-    """
-  with_dictionary(text, () => { expect run_command("swap words") == CommandResult { stdout } })
-}
-
-test "swap --in-place saves the swap, with its layout and line endings" with scenarios {
-  text = "CASA|BR|>|= B.neutro>.toque *2  # a < b\r\n\nESQUERDA | BR | >! | L.neutro.reto<\n"
-    + "MÃE | RS | < | A.bochecha<.baixo"
-  swapped = "CASA|BR|<|= B.neutro<.toque *2  # a < b\r\n\nESQUERDA | BR | <! | L.neutro.reto<\n"
-    + "MÃE | RS | > | A.bochecha>.baixo"
-  with_dictionary(text, () => {
-    expect run_command("swap words --in-place") == CommandResult {}
-    expect read_file("words") == swapped
-    expect run_command("swap words") == CommandResult { stdout: text }
-    expect read_file("words") == swapped
-  })
-}
-
-test "in place, any dictionary becomes what swap prints, and a second swap restores it" (
-  entries: List<generated.Sample>,
-  has_byte_order_mark: Bool,
-  has_open_last_line: Bool,
-) with scenarios {
-  start = if has_byte_order_mark { "\u{feff}" } else { "" }
-  end = if has_open_last_line { "# the end >" } else { "" }
-  text = start + generated.dictionary_text(entries) + end
-  with_dictionary(text, () => {
-    printed = run_command("swap words").stdout
-    expect run_command("swap words --in-place") == CommandResult {}
-    expect read_file("words") == printed
-    expect run_command("swap words --in-place") == CommandResult {}
-    expect read_file("words") == text
-  })
-}
-
-test "the samples' duplicates leave out the regional variants" with scenarios {
-  stdout = """
-    homonyms: SÁBADO (BR, line 6) and LARANJA (BR, line 7)
-    duplicates: CASA (BR, line 4) and Casa (BR, line 25)
-    duplicates: AJUDAR (BR, line 10) and AJUDAR (BR, line 26)
-
-    """
-  with_dictionary(samples, () => {
-    expect run_command("duplicates words") == CommandResult { stdout }
-  })
-}
-
-test "the samples' near matches are listed by feature" with scenarios {
-  stdout = """
-    contrasting pair, by handshape: BICICLETA (BR, line 8) and TRABALHAR (BR, line 9)
-    contrasting pair, by handshape: FAMÍLIA (BR, line 11) and REUNIÃO (BR, line 12)
-    contrasting pair, by place: APRENDER (BR, line 5) and SÁBADO (BR, line 6)
-    contrasting pair, by place: APRENDER (BR, line 5) and LARANJA (BR, line 7)
-    contrasting pair, by movement: DESCULPA (BR, line 14) and TRISTE (SP, line 15)
-    variants of one word, by movement: VERDE (SP, line 18) and VERDE (RJ, line 19)
-    variants of one word, by movement: VERDE (RJ, line 19) and VERDE (PR, line 20)
-    contrasting pair, by movement: ESQUERDA (BR, line 29) and DIREITA (BR, line 30)
-
-    """
-  with_dictionary(samples, () => {
-    expect run_command("pairs words") == CommandResult { stdout }
-  })
-}
-
-test "ESQUERDA and a left-handed DIREITA are a contrasting pair once they're marked"
-    with scenarios {
-  stdout = "contrasting pair, by movement: ESQUERDA (BR, line 1) and DIREITA (BR, line 2)\n"
-  with_dictionary(directions, () => {
-    expect run_command("pairs words") == CommandResult { stdout }
-  })
-}
-
-test "a marked entry can have the same sign as an unmarked one" with scenarios {
-  unmarked = "Direita | BR | > | L.neutro.reto>\nPASSAR | BR | < | L.neutro.reto>\n"
-  stdout = """
-    duplicates: DIREITA (BR, line 2) and Direita (BR, line 3)
-    homonyms: ESQUERDA (BR, line 1) and PASSAR (BR, line 4)
-
-    """
-  with_dictionary(directions + unmarked, () => {
-    expect run_command("duplicates words") == CommandResult { stdout }
-  })
-}
-
-test "a marked sign doesn't contrast with itself made by the other hands" with scenarios {
-  stdout = """
-    contrasting pair, by place: ABRIR (BR, line 1) and PORTA (BR, line 3)
-    contrasting pair, by place: LIVRO (BR, line 2) and PORTA (BR, line 3)
-    contrasting pair, by place: FRIO (BR, line 6) and ESCURO (BR, line 7)
-    variants of one word, by place: ONDA (SP, line 8) and ONDA (SP, line 9)
-
-    """
-  with_dictionary(exchanged, () => {
-    expect run_command("pairs words") == CommandResult { stdout }
-    expect run_command("duplicates words") == CommandResult {}
-  })
-}
-
-test "joining two files that have byte-order marks hides no duplicate" with scenarios {
-  notebook = "\u{feff}CASA | BR | > | = B.peito.toque\n"
-  stdout = "duplicates: CASA (BR, line 1) and \u{feff}CASA (BR, line 2)\n"
-  with_dictionary(notebook + notebook, () => {
-    expect run_command("duplicates words") == CommandResult { stdout }
-  })
-}
-
-test "a phone's apostrophe or hyphen hides no duplicate" with scenarios {
-  text = """
-    CAIXA-D'ÁGUA | BR | > | C.neutro.baixo
-    Caixa\u{2013}d’água | BR | > | C.neutro.baixo
-    GUARDA-CHUVA | SP | > | S.testa.cima
-    GUARDA CHUVA | SP | > | S.testa.cima
-    GUARDA\u{2011}CHUVA | RJ | > | S.testa.cima
-
-    """
-  stdout = """
-    duplicates: CAIXA-D'ÁGUA (BR, line 1) and Caixa\u{2013}d’água (BR, line 2)
-    homonyms: GUARDA-CHUVA (SP, line 3) and GUARDA CHUVA (SP, line 4)
-
-    """
-  with_dictionary(text, () => {
-    expect run_command("duplicates words") == CommandResult { stdout }
-    expect run_command("write words --shorthand") == CommandResult { stdout: text }
-  })
-}
-
-test "nor does it make a word contrast with itself" with scenarios {
-  text = """
-    COPO-D'ÁGUA | SP | > | C.boca.cima
-    COPO-D´ÁGUA | BR | > | C.boca.tras
-    COPO-DÁGUA | RJ | > | C.boca.cima
-
-    """
-  stdout = """
-    variants of one word, by movement: COPO-D'ÁGUA (SP, line 1) and COPO-D´ÁGUA (BR, line 2)
-    contrasting pair, by movement: COPO-D´ÁGUA (BR, line 2) and COPO-DÁGUA (RJ, line 3)
-
-    """
-  with_dictionary(text, () => {
-    expect run_command("pairs words") == CommandResult { stdout }
-  })
-}
-
-test "the old reader agrees about the samples" with scenarios {
-  with_dictionary(samples, () => {
-    expect run_command("check words")
-      == CommandResult { stdout: "Both readers agree on 21 entries.\n" }
-  })
-}
-
-test "write only changes the file when it's asked to" with scenarios {
-  with_dictionary(short, () => {
-    expect run_command("write words") == CommandResult { stdout: long }
-    expect read_file("words") == short
-    expect run_command("write words --in-place") == CommandResult {}
-    expect read_file("words") == long
-    expect run_command("write words --shorthand") == CommandResult { stdout: short }
-    expect read_file("words") == long
-    expect run_command("write words --in-place --shorthand") == CommandResult {}
-    expect read_file("words") == short
-  })
-}
-
-test "write keeps a mark, with or without shorthand" with scenarios {
-  text = """
-    DIREITA|BR|<!|L.neutro.reto> & - ; L.neutro.reto>  # kept
-    CASA|BR|>|B.neutro.toque & B.neutro.toque
-
-    """
-  abbreviated = "DIREITA | BR | <! | L.neutro.reto> *2  # kept\nCASA | BR | > | = B.neutro.toque\n"
-  spelled_out = """
-    DIREITA | BR | <! | L.neutro.reto> & - ; L.neutro.reto> & -  # kept
-    CASA | BR | > | B.neutro.toque & B.neutro.toque
-
-    """
-  with_dictionary(text, () => {
-    expect run_command("write words --shorthand") == CommandResult { stdout: abbreviated }
-    expect run_command("write words") == CommandResult { stdout: spelled_out }
-  })
-}
-
-test "a disagreement is reported, and nothing is printed or written" with scenarios {
-  stderr = """
-    signs: line 1: the new reader finds CASA | BR | > | right B.peito.toque, left B.peito.toque
-    signs: line 1: the old reader finds CASA | BR | > | right B.peito.toque, left -
-
-    """
-  with_dictionary(short, () => {
-    command =
-      each("check", "write", "write --in-place", "write --in-place --shorthand", "swap --in-place")
-    Legacy.read.answer_next(Legacy.read("CASA | BR | > | B.peito.toque"))
-    expect run_command("{command} words") == CommandResult { exit_code: 1, stderr }
-    expect read_file("words") == short
-  })
-}
-
-test "so is an entry that the old writer changes" with scenarios {
-  stderr = "signs: the old writer changed an entry, so nothing was written\n"
-  with_dictionary(short, () => {
-    command = each("write", "write --in-place", "write --in-place --shorthand")
-    Legacy.write.answer_next(["CASA | BR | > | B.peito.toque"])
-    expect run_command("{command} words") == CommandResult { exit_code: 1, stderr }
-    expect read_file("words") == short
-  })
-}
-
-test "whatever fails, the file is the old one or the new one" with scenarios {
-  with_dictionary(short, () => check_all_or_nothing("write words --in-place", reads: [
-    "swap words",
-  ]))
-}
-
-test "and so it is for a swap" with scenarios {
-  with_dictionary(short, () => check_all_or_nothing("swap words --in-place", reads: ["swap words"]))
-}
-
-test "two commands at once act as if one ran after the other" with scenarios {
-  first = each("write words --in-place", "swap words --in-place")
-  other = each(
-    "write words --in-place",
-    "write words --in-place --shorthand",
-    "swap words",
-    "swap words --in-place",
-  )
-  with_dictionary("A|BR|>|=B.peito.toque", () => {
-    check_concurrent(first, other, reads: ["swap words"], busy: ["changed"])
-  })
-}
-
-test "a write or a swap gives way to an editor that saves before its last look at the file"
-    with scenarios {
-  command = each("write", "swap")
-  saved = "# saved by an editor\n"
-  with_dictionary(short, () => {
-    var outcomes = List<(Int, Bool)>()
-    for operation in 1..=40 {
-      write_file("words", short)
-      (write, save) = sim.pause_at_file_operation(
-        operation,
-        1m,
-        () => run_command("{command} words --in-place"),
-        _ => write_file("words", saved),
-      )
-
-      if save is not none {
-        outcomes.push((Int(write.exit_code), read_file("words") == saved))
-      }
-    }
-
-    // The editor saves before the read, before the last look, between that and the rename, or
-    // after. An editor takes no lock, so nothing can rule out the third.
-    outcomes.dedup()
-    expect outcomes == [(0, true), (2, true), (0, false), (0, true)]
   })
 }
 

@@ -1,0 +1,68 @@
+// The commands that call the old reader and writer.
+import server/scenarios { CommandResult, read_file, run_command }
+import ../legacy { Legacy }
+import ../main { with_dictionary }
+import ./dictionaries { long, samples, short }
+
+test "the old reader agrees about the samples" with scenarios {
+  with_dictionary(samples, () => {
+    expect run_command("check words")
+      == CommandResult { stdout: "Both readers agree on 21 entries.\n" }
+  })
+}
+
+test "write only changes the file when it's asked to" with scenarios {
+  with_dictionary(short, () => {
+    expect run_command("write words") == CommandResult { stdout: long }
+    expect read_file("words") == short
+    expect run_command("write words --in-place") == CommandResult {}
+    expect read_file("words") == long
+    expect run_command("write words --shorthand") == CommandResult { stdout: short }
+    expect read_file("words") == long
+    expect run_command("write words --in-place --shorthand") == CommandResult {}
+    expect read_file("words") == short
+  })
+}
+
+test "write keeps a mark, with or without shorthand" with scenarios {
+  text = """
+    DIREITA|BR|<!|L.neutro.reto> & - ; L.neutro.reto>  # kept
+    CASA|BR|>|B.neutro.toque & B.neutro.toque
+
+    """
+  abbreviated = "DIREITA | BR | <! | L.neutro.reto> *2  # kept\nCASA | BR | > | = B.neutro.toque\n"
+  spelled_out = """
+    DIREITA | BR | <! | L.neutro.reto> & - ; L.neutro.reto> & -  # kept
+    CASA | BR | > | B.neutro.toque & B.neutro.toque
+
+    """
+  with_dictionary(text, () => {
+    expect run_command("write words --shorthand") == CommandResult { stdout: abbreviated }
+    expect run_command("write words") == CommandResult { stdout: spelled_out }
+  })
+}
+
+test "a disagreement is reported, and nothing is printed or written" with scenarios {
+  stderr = """
+    signs: line 1: the new reader finds CASA | BR | > | right B.peito.toque, left B.peito.toque
+    signs: line 1: the old reader finds CASA | BR | > | right B.peito.toque, left -
+
+    """
+  with_dictionary(short, () => {
+    command =
+      each("check", "write", "write --in-place", "write --in-place --shorthand", "swap --in-place")
+    Legacy.read.answer_next(Legacy.read("CASA | BR | > | B.peito.toque"))
+    expect run_command("{command} words") == CommandResult { exit_code: 1, stderr }
+    expect read_file("words") == short
+  })
+}
+
+test "so is an entry that the old writer changes" with scenarios {
+  stderr = "signs: the old writer changed an entry, so nothing was written\n"
+  with_dictionary(short, () => {
+    command = each("write", "write --in-place", "write --in-place --shorthand")
+    Legacy.write.answer_next(["CASA | BR | > | B.peito.toque"])
+    expect run_command("{command} words") == CommandResult { exit_code: 1, stderr }
+    expect read_file("words") == short
+  })
+}
