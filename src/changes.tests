@@ -23,7 +23,7 @@ test "a change that equals an earlier one, or its mirror image, is left out" {
   expect listed("> | ~ 5.peito.arco<", "> | ~ 5.peito.cima") == "arco< vs cima"
 }
 
-test "one that's reversed, or only half mirrored, is another change" {
+test "a change that's reversed, or only half mirrored, is listed again" {
   expect listed("> | A.boca.abre ; B.boca.abre", "> | B.boca.abre ; A.boca.abre")
     == "A vs B, B vs A"
   expect listed("> | = 5.ombro>.baixo", "> | 5.olho>.baixo & 5.olho>.baixo")

@@ -65,7 +65,7 @@ test "the places are the listed ones, each with the sides that it may have" {
   expect_just(codes, all + with_sides(all + codes), "A | BR | > | B.?.abre & -")
 }
 
-test "and so are the movements" {
+test "the movements are the listed ones, each with the sides that it may have" {
   plain = listed("| Movement, with no side |")
   sided = listed("| Movement, toward `<` or `>` |")
   all = plain + sided

@@ -19,13 +19,13 @@ test "one feature makes a contrasting pair, however many hands and steps show it
   expect between_signs("= B.peito.toque", "B.peito.toque / B.peito") == :contrast(:movement)
 }
 
-test "two features don't, even in different hands or steps" {
+test "signs that differ in two features aren't related, even in different hands or steps" {
   expect between_signs("C.testa.fecha", "B.boca.fecha") is none
   expect between_signs("C.testa.fecha / B.peito", "C.boca.fecha / A.peito") is none
   expect between_signs("C.testa.fecha ; C.boca.abre", "B.testa.fecha ; C.boca.toque") is none
 }
 
-test "nor does another step or another hand" {
+test "a sign with an extra step or an extra hand isn't related" {
   expect between_signs(
     "C.testa.fecha",
     each("C.testa.fecha *2", "C.boca.fecha *2", "= C.boca.fecha"),
@@ -65,7 +65,7 @@ test "a marked entry never contrasts with its steps in the other hands, whatever
     == :contrast(:handshape)
 }
 
-test "but two unmarked ones do" {
+test "two unmarked entries contrast even if one has the other's steps in the other hands" {
   expect between_signs("= S.olho>.torce", "= S.olho<.torce") == :contrast(:place)
 }
 

@@ -28,7 +28,7 @@ test "the readers agree after any one slip of the keyboard" {
   }
 }
 
-test "both refuse any other line break, and allow every other odd character in a comment" {
+test "both readers refuse a stray line break, and allow any other odd character in a comment" {
   breaks = generated.characters(["Zl", "Zp"]) + ['\r', '\u{b}', '\u{c}', '\u{85}']
   for c in generated.characters(["White_Space", "Cc", "Cf"]) {
     in_comment = "# note{c}A | BR | > | B.boca.abre"
@@ -43,7 +43,7 @@ test "both refuse any other line break, and allow every other odd character in a
   }
 }
 
-test "both accept a word just when comparing it would leave something" {
+test "both readers accept a word just when comparing it would leave something" {
   for c in generated.characters(["White_Space", "Default_Ignorable_Code_Point", "Cf", "Mn"]) {
     text = "\n{c} {c} | BR | > | B.boca.abre"
     expect_same_verdict(text)
@@ -66,7 +66,7 @@ test "a step that the old reader expands differently is shown both ways" {
   }
 }
 
-test "so is a mark that only one reader finds" {
+test "a mark that only one reader finds is shown both ways" {
   (ours, theirs) = each((">!", ">"), (">", ">!"))
   Legacy.read.answer_next(Legacy.read("A | BR | {theirs} | B.boca.abre"))
   expect read("A | BR | {ours} | B.boca.abre") fails Disagreement {
@@ -104,7 +104,7 @@ RefusingLegacy is Legacy {
   fn write(self, _entries: [OldEntry], _use_shorthand: Bool) -> List<Text> { panic("not called") }
 }
 
-test "so is a line that only the old reader refuses" with Legacy = RefusingLegacy {} {
+test "a line that only the old reader refuses is a disagreement" with Legacy = RefusingLegacy {} {
   expect read(two_entries) fails Disagreement {
     messages: ["only the old reader refuses line 1: bad pose"],
   }

@@ -45,7 +45,7 @@ test "every bad line is reported" {
     == [(2, :fields), (3, :word), (4, :word), (5, :region), (6, :dominant_hand), (7, :pose)]
 }
 
-test "an entry whose word only looks blank has no word either" {
+test "a word that looks blank is a mistake" {
   expect mistakes_in("\u{a0} | BR | > | B.boca.abre\n\u{feff} | BR | > | B.boca.abre")
     == [(1, :word), (2, :word)]
 }
@@ -54,7 +54,7 @@ test "a comment can't hide entries behind a lone carriage return" {
   expect mistakes_in("# old Mac\rA | BR | > | B.boca.abre\r") == [(1, :line_end)]
 }
 
-test "nor behind a line separator, which some editors type for a new line" {
+test "a comment can't hide an entry behind a line separator, which some editors type" {
   entry = "CASA | BR | > | = B.peito.toque"
   expect mistakes_in("{entry} # mine\u{2028}{entry}\n") == [(1, :line_end)]
 }

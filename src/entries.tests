@@ -7,11 +7,11 @@ test "case, the kind of space and the way that an accent is typed don't make ano
   expect word_key(spelling) == word_key("POR QUÊ")
 }
 
-test "nor does a character that can't be seen" {
+test "a character that can't be seen doesn't make another word" {
   expect word_key(each("\u{feff}MÃE", "MÃE\u{200b}", "MA\u{2060}\u{303}E")) == word_key("MÃE")
 }
 
-test "a gap, an accent, a hyphen, a number or another order does" {
+test "a gap, an accent, a hyphen, a number or another order makes another word" {
   words = [
     "POR QUE", "PORQUE", "POR QUÊ", "PORQUÊ", "POR-QUE", "PO RQUE", "QUE POR", "POR", "POR POR",
     "MAÇÃ", "MAÇA", "MACA", "MANGA", "MANGA 1", "MANGA 2", "MANGA (fruta)",

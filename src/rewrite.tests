@@ -36,7 +36,7 @@ test "a writer that loses, merges or changes an entry is caught" {
   expect dictionary_text("{first}\n{second}\n", use_shorthand: false) fails Miswritten {}
 }
 
-test "so is one that adds or loses a mark" {
+test "a writer that adds or loses a mark is caught" {
   (given, written) = each((">!", ">"), ("<", "<!"))
   Legacy.write.answer_next(["A | BR | {written} | B.boca.abre"])
   expect dictionary_text("A | BR | {given} | B.boca.abre", each(false, true)) fails Miswritten {}

@@ -57,7 +57,8 @@ test "a disagreement is reported, and nothing is printed or written" with scenar
   })
 }
 
-test "so is an entry that the old writer changes" with scenarios {
+test "an entry that the old writer changes is reported, and nothing is printed or written"
+    with scenarios {
   stderr = "signs: the old writer changed an entry, so nothing was written\n"
   with_dictionary(short, () => {
     command = each("write", "write --in-place", "write --in-place --shorthand")

@@ -24,7 +24,7 @@ table Piece       | bytes: [u8]                    | is_text: Bool {
   utf_16_mark     | [0xff, 0xfe]                   | false
 }
 
-test "so does one with Latin-1 pasted in, and each such line is named" with scenarios {
+test "a file with Latin-1 pasted in exits with 2, and each such line is named" with scenarios {
   contents = concat([
     "A | XX | > | B.boca.abre\nM",
     [0xc3],

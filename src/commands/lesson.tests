@@ -37,7 +37,8 @@ test "a lesson has the pairs with the fewest changes first, and then the shortes
   })
 }
 
-test "nor is that taught in a lesson, or counted as a candidate" with scenarios {
+test "a marked sign and the same one made by the other hands aren't a lesson's candidate"
+    with scenarios {
   stdout = """
     1. ABRIR (BR, line 1) and PORTA (BR, line 3), by place: neutro> vs ombro>
     2. FRIO (BR, line 6) and ESCURO (BR, line 7), by place: olho> vs olho<
@@ -116,7 +117,7 @@ test "each named word that's in no pair is listed once, as it was first named" w
   })
 }
 
-test "so are those of a lesson with no pairs" with scenarios {
+test "a lesson with no pairs still lists the named words" with scenarios {
   text = """
     VERDE | BR | > | V.queixo.frente
     verde | BR | > | V.queixo.torce

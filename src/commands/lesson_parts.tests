@@ -105,7 +105,7 @@ test "a part with no pair says so" with scenarios {
   })
 }
 
-test "so do all three, for a dictionary with no entries" with scenarios {
+test "all three parts say that they have no pairs if the dictionary has no entries" with scenarios {
   stdout = """
     handshape:
     no pairs
@@ -172,7 +172,7 @@ test "a short part makes no other longer" with scenarios {
   })
 }
 
-test "a later part passes over a word that an earlier one has, even with another sign"
+test "a part passes over a word that another part has taken, even with another sign"
     with scenarios {
   text = """
     UM | BR | > | A.boca.abre
@@ -199,7 +199,8 @@ test "a later part passes over a word that an earlier one has, even with another
   })
 }
 
-test "and over a sign that an earlier one has, even for another word or hand" with scenarios {
+test "a part passes over a sign that another part has taken, even for another word or hand"
+    with scenarios {
   text = """
     UM | BR | > | A.olho>.abre
     DOIS | BR | > | A.boca.abre
@@ -302,7 +303,8 @@ test "the parts with fewer candidates pick first" with scenarios {
   })
 }
 
-test "and they do in every round, though they're printed in the usual order" with scenarios {
+test "parts with fewer candidates pick first in every round, but are printed in the usual order"
+    with scenarios {
   text = """
     PAI | BR | > | A.testa.toque
     MÃE | BR | > | A.boca.toque

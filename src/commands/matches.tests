@@ -94,7 +94,7 @@ test "a phone's apostrophe or hyphen hides no duplicate" with scenarios {
   })
 }
 
-test "nor does it make a word contrast with itself" with scenarios {
+test "a phone's apostrophe doesn't make a word contrast with itself" with scenarios {
   text = """
     COPO-D'ÁGUA | SP | > | C.boca.cima
     COPO-D´ÁGUA | BR | > | C.boca.tras

@@ -38,7 +38,7 @@ test "a message shows a pasted or joined-in character that can't be seen" with s
   })
 }
 
-test "wherever such a character spoils a line, its message names it" with scenarios {
+test "wherever a character that can't be seen spoils a line, the message names it" with scenarios {
   line = each("?", "A|B?R|>|B.boca.abre", "A|BR|>?|B.boca.abre", "A|BR|>|B.boca.abre *?2", "<?|||")
   unseen = generated.characters(["Default_Ignorable_Code_Point", "White_Space", "Cc"])
     .filter(c => c is not ' ' | '\t' | '\r' | '\n')

@@ -6,13 +6,13 @@ import server/scenarios {
 import ../main { with_dictionary }
 import ./dictionaries { short }
 
-test "whatever fails, the file is the old one or the new one" with scenarios {
+test "whatever fails in write --in-place, the file is the old one or the new one" with scenarios {
   with_dictionary(short, () => check_all_or_nothing("write words --in-place", reads: [
     "swap words",
   ]))
 }
 
-test "and so it is for a swap" with scenarios {
+test "whatever fails in swap --in-place, the file is the old one or the new one" with scenarios {
   with_dictionary(short, () => check_all_or_nothing("swap words --in-place", reads: ["swap words"]))
 }
 
