@@ -67,3 +67,53 @@ test "an entry that the old writer changes is reported, and nothing is printed o
     expect read_file("words") == short
   })
 }
+
+test "check counts the entries, and not the comments or blank lines" with scenarios {
+  text = """
+    # two notebooks
+    BICICLETA | BR | > | ~ S.neutro>.frente *2
+
+    AJUDAR | RJ | < | B.neutro.frente / B.peito>
+    ESQUERDA | BR | <! | L.neutro.reto<
+
+    """
+  with_dictionary(text, () => {
+    expect run_command("check words")
+      == CommandResult { stdout: "Both readers agree on 3 entries.\n" }
+  })
+}
+
+test "write keeps a byte-order mark, an indent, line endings and an open last line" with scenarios {
+  text = "\u{feff}# first\r\n\r\n  BICICLETA|SP|<|~S.neutro<.frente  # a < b\r\n"
+    + "AJUDAR   | BR | > | B.neutro.frente / B.peito< *2"
+  stdout = "\u{feff}# first\r\n\r\n  BICICLETA | SP | < | "
+    + "S.neutro<.frente & S.neutro>.parado ; S.neutro<.parado & S.neutro>.frente  # a < b\r\n"
+    + "AJUDAR | BR | > | B.neutro.frente & B.peito<.parado ; B.neutro.frente & B.peito<.parado"
+  with_dictionary(text, () => {
+    expect run_command("write words") == CommandResult { stdout }
+  })
+}
+
+test "write --in-place --shorthand saves alternating and held hands, which a swap then keeps"
+    with scenarios {
+  text = """
+    BICICLETA|BR|>|S.neutro>.frente / S.neutro< ; S.neutro>.parado & S.neutro<.frente  # a < b
+    AJUDAR|RJ|<|B.neutro.frente & B.peito>.parado
+
+    """
+  saved = """
+    BICICLETA | BR | > | ~ S.neutro>.frente  # a < b
+    AJUDAR | RJ | < | B.neutro.frente / B.peito>
+
+    """
+  swapped = """
+    BICICLETA | BR | < | ~ S.neutro<.frente  # a < b
+    AJUDAR | RJ | > | B.neutro.frente / B.peito<
+
+    """
+  with_dictionary(text, () => {
+    expect run_command("write words --in-place --shorthand") == CommandResult {}
+    expect read_file("words") == saved
+    expect run_command("swap words") == CommandResult { stdout: swapped }
+  })
+}

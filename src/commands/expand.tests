@@ -31,3 +31,23 @@ test "expand says when an entry's direction is fixed" with scenarios {
     expect run_command("expand words") == CommandResult { stdout }
   })
 }
+
+test "expand starts a left-handed alternation on the left, and shows a dominant hand at rest"
+    with scenarios {
+  text = "BICICLETA | BR | < | ~ S.neutro<.frente\nOI | RS | > | - & I.neutro<.arco> *2\n"
+  stdout = """
+    BICICLETA (BR, line 1), left-handed
+    step  right hand        left hand
+    1     S.neutro>.parado  S.neutro<.frente
+    2     S.neutro>.frente  S.neutro<.parado
+
+    OI (RS, line 2), right-handed
+    step  right hand  left hand
+    1     -           I.neutro<.arco>
+    2     -           I.neutro<.arco>
+
+    """
+  with_dictionary(text, () => {
+    expect run_command("expand words") == CommandResult { stdout }
+  })
+}

@@ -235,3 +235,17 @@ test "a lesson's wrong option exits with 2" with scenarios {
     expect (refused.exit_code, refused.stdout) == (2, "")
   })
 }
+
+test "a lesson shows an unmarked left-handed entry's codes mirrored" with scenarios {
+  text = """
+    IR | BR | < | L.ombro<.reto>
+    VIR | BR | < | L.ombro<.reto<
+    ABRIR | BR | >! | = B.neutro>.toque
+    LIVRO | BR | <! | = B.neutro<.toque
+
+    """
+  stdout = "1. IR (BR, line 1) and VIR (BR, line 2), by movement: reto< vs reto>\n"
+  with_dictionary(text, () => {
+    expect run_command("lesson words") == CommandResult { stdout }
+  })
+}

@@ -110,3 +110,21 @@ test "a phone's apostrophe doesn't make a word contrast with itself" with scenar
     expect run_command("pairs words") == CommandResult { stdout }
   })
 }
+
+test "an ordinal sign and a degree sign make two words, but a soft hyphen doesn't" with scenarios {
+  text = """
+    1\u{ba} ANO | BR | > | 1.neutro.cima
+    1\u{b0} ANO | BR | > | 1.neutro.cima
+    ESCOLA | SP | > | = B.peito.toque
+    es\u{ad}cola | SP | < | B.peito.toque & B.peito.toque
+
+    """
+  stdout = """
+    homonyms: 1\u{ba} ANO (BR, line 1) and 1\u{b0} ANO (BR, line 2)
+    duplicates: ESCOLA (SP, line 3) and es\u{ad}cola (SP, line 4)
+
+    """
+  with_dictionary(text, () => {
+    expect run_command("duplicates words") == CommandResult { stdout }
+  })
+}

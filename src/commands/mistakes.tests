@@ -51,3 +51,11 @@ test "wherever a character that can't be seen spoils a line, the message names i
     }
   })
 }
+
+test "check names a character that can't be seen in a region" with scenarios {
+  text = "CASA | BR | > | = B.neutro.toque\nMESA | BR\u{200b} | > | = B.peito.toque\n"
+  stderr = "signs: line 2: expected BR or a state's two capital letters, but found \"BR[U+200B]\"\n"
+  with_dictionary(text, () => {
+    expect run_command("check words") == CommandResult { exit_code: 1, stderr }
+  })
+}

@@ -1,6 +1,7 @@
 // What `swap` prints, and what it saves.
 import server/scenarios { CommandResult, read_file, run_command, write_file }
 import ../generated
+import ../legacy { Legacy }
 import ../main { with_dictionary }
 import ./dictionaries { samples }
 
@@ -56,5 +57,12 @@ test "in place, any dictionary becomes what swap prints, and a second swap resto
     expect read_file("words") == printed
     expect run_command("swap words --in-place") == CommandResult {}
     expect read_file("words") == text
+  })
+}
+
+test "a swap that only prints doesn't ask the old reader" with scenarios {
+  with_dictionary(samples, () => {
+    expect run_command("swap words").exit_code == 0
+    expect Legacy.read never called
   })
 }
