@@ -14,40 +14,6 @@ pub type Focus =
 
 pub data Request { words: List<Text>, region: Region, focus: Focus, count: Int }
 
-// The region's entries, and the national ones of each word that has none there. They're made
-// right-handed, so that nothing in a lesson can depend on which hand they were recorded with.
-pub fn class_signs(dictionary: [Entry], region: Region) -> List<Entry> {
-  claim every sign in result { sign.dominant == :right }
-  claim result == dictionary
-    .filter(entry => is_used_in(dictionary, region, entry))
-    .map(entry => entry.right_handed())
-
-  local_words = words_of(dictionary, region)
-  used = dictionary.filter(
-    entry => entry.region == region or (entry.region == :br and not local_words.has(entry.word_key))
-  )
-  used.map(entry => entry.right_handed())
-}
-
-fn words_of(dictionary: [Entry], region: Region) -> Set<Text> {
-  claim every key: Text {
-    result.has(key) == any entry in dictionary { entry.region == region and entry.word_key == key }
-  }
-
-  Set.of(dictionary.filter(entry => entry.region == region).map(entry => entry.word_key))
-}
-
-// So what's claimed of the class's signs holds of the entries that they were made from.
-pub proof fn right_handed_entries_compare_alike(a: Entry, b: Entry) {
-  claim is_same_sign(a.right_handed(), b.right_handed()) == is_same_sign(a, b)
-  claim relation(a.right_handed(), b.right_handed()) == relation(a, b)
-
-  prove every feature: Feature {
-    compare.differs_only_in(a.right_handed(), b.right_handed(), feature)
-      == compare.differs_only_in(a, b, feature)
-  }
-}
-
 // Two of the class's signs, by their positions.
 pub data Pair { first: Size, second: Size, feature: Feature }
 
@@ -290,12 +256,6 @@ fn rank(class: [Entry], pair: Pair) -> (Int, Int, Int, Int) {
   a = class[pair.first]
   b = class[pair.second]
   (changes.between(a, b, pair.feature).size, a.steps.size, a.line, b.line)
-}
-
-pub spec fn is_used_in(dictionary: [Entry], region: Region, entry: Entry) -> Bool {
-  if entry.region == region { return true }
-  entry.region == :br
-    and every other in dictionary { other.region != region or other.word_key != entry.word_key }
 }
 
 pub spec fn is_contrast(class: [Entry], pair: Pair) -> Bool {

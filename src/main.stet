@@ -10,6 +10,7 @@ import ./crosscheck
 import ./dictionary
 import ./encoding
 import ./entries { Entry, Region }
+import ./handout
 import ./legacy { Legacy }
 import ./lessons { Focus, Request }
 import ./report
@@ -191,7 +192,7 @@ fn run(command: Command) -> Text {
     any read_text(path) returned text {
       path == file.path()
         and result
-          == report.lesson(dictionary.read(text), lesson.request(encoding.decode_words(words)))
+          == handout.lesson(dictionary.read(text), lesson.request(encoding.decode_words(words)))
     }
   }
 
@@ -206,7 +207,7 @@ fn run(command: Command) -> Text {
     :pairs(file) => report.near_matches(read_entries(file))
     :lesson(file, words, lesson) => {
       request = lesson.request(encoding.decode_words(words))
-      report.lesson(read_entries(file), request)
+      handout.lesson(read_entries(file), request)
     }
     :check(file) => report.agreement(crosscheck.read(read_text(file.path())))
     :write(file, write) if write.in_place => {

@@ -9,8 +9,8 @@ import ./compare { relation }
 import ./dictionary
 import ./entries { Entry, Region }
 import ./grammar { blanks }
+import ./handout
 import ./lessons { Request }
-import ./report
 import ./shorthand { Form, Phrase }
 import ./signs { Handshape, Place, Pose, Step }
 import ./spelling
@@ -138,7 +138,7 @@ pub proof fn a_swap_changes_no_lesson(
 ) {
   require dictionary.read(text) succeeds, found == dictionary.read(text)
   require swapped == dictionary.read(dictionary_text(text))
-  claim report.lesson(swapped, request) == report.lesson(found, request)
+  claim handout.lesson(swapped, request) == handout.lesson(found, request)
 
   a_swap_changes_no_relation(text, found, swapped)
   gives_same_class(found, swapped, request.region)

@@ -1,5 +1,6 @@
 import ./crosscheck
 import ./generated { Sample }
+import ./report
 import ./signs { Side }
 
 test "a swap keeps the shorthand, the layout and the comments" {

@@ -1,5 +1,7 @@
 part of swap
 
+import ../classes
+
 // Exchanging the sides in an entry's steps spells their mirror image, whatever the shorthand. And a
 // text spells only one thing. So a swapped entry is compared as it was before.
 
@@ -257,7 +259,7 @@ proof fn relates_alike(a: Entry, b: Entry, new_a: Entry, new_b: Entry) {
 
 proof fn gives_same_class(a: [Entry], b: [Entry], region: Region) {
   require a.size == b.size, every at in 0..a.size { is_compared_alike(a[at], b[at]) }
-  claim lessons.class_signs(a, region) == lessons.class_signs(b, region)
+  claim classes.class_signs(a, region) == classes.class_signs(b, region)
 
   keeps_used_alike(a, b, region, a.size)
 }
@@ -266,15 +268,15 @@ proof fn keeps_used_alike(a: [Entry], b: [Entry], region: Region, count: Int) {
   require a.size == b.size, 0 <= count <= a.size
   require every at in 0..a.size { a[at].right_handed() == b[at].right_handed() }
   require every at in 0..a.size {
-    lessons.is_used_in(a, region, a[at]) == lessons.is_used_in(b, region, b[at])
+    classes.is_used_in(a, region, a[at]) == classes.is_used_in(b, region, b[at])
   }
 
   decreases count
   claim a[..count]
-      .filter(entry => lessons.is_used_in(a, region, entry))
+      .filter(entry => classes.is_used_in(a, region, entry))
       .map(entry => entry.right_handed())
     == b[..count]
-      .filter(entry => lessons.is_used_in(b, region, entry))
+      .filter(entry => classes.is_used_in(b, region, entry))
       .map(entry => entry.right_handed())
 
   if count > 0 { keeps_used_alike(a, b, region, count - 1) }
