@@ -1,10 +1,12 @@
 // What `lesson` prints.
+import ./candidates { Pair, is_contrast }
 import ./changes
 import ./classes
 import ./compare { Feature }
 import ./entries { Entry, word_key }
-import ./lessons { Pair, Picked, Request }
+import ./lessons { Picked }
 import ./report { label }
+import ./requests { Request }
 import ./signs { Step }
 
 pub fn lesson(entries: [Entry], request: Request) -> Text {
@@ -41,7 +43,7 @@ fn class_lesson(class: [Entry], request: Request) -> Text {
 // The lines of this feature's pairs, or with none, of them all. A pair's number is its place in the
 // whole lesson.
 fn pair_lines(class: [Entry], picked: Picked, feature: Feature?, meanings: Meanings) -> Text {
-  proved require every pair in picked.pairs { lessons.is_contrast(class, pair) }
+  proved require every pair in picked.pairs { is_contrast(class, pair) }
   claim every index, pair in picked.pairs {
     if feature is none or feature == pair.feature { result.contains(pair_line(class, index, pair)) }
   }
@@ -62,7 +64,7 @@ fn pair_lines(class: [Entry], picked: Picked, feature: Feature?, meanings: Meani
 }
 
 fn pair_line(class: [Entry], index: Size, pair: Pair) -> Text {
-  proved require lessons.is_contrast(class, pair)
+  proved require is_contrast(class, pair)
 
   a = class[pair.first]
   b = class[pair.second]

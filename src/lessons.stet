@@ -1,21 +1,11 @@
 // Picks a lesson of contrasting pairs for one region's class.
 part proofs/rounds
 
-import ./changes
-import ./compare { Feature, is_same_sign, relation }
-import ./entries { Entry, Region }
-import ./matches { Match }
+import ./candidates { Pair, has_word, is_candidate }
+import ./compare { Feature, is_same_sign }
+import ./entries { Entry }
+import ./requests { Focus, Request }
 import ./signs { Step }
-
-pub type Focus =
-  | mixed          // the easiest pairs, whatever their feature
-  | only(Feature)  // this feature's pairs
-  | each           // a part for each feature
-
-pub data Request { words: List<Text>, region: Region, focus: Focus, count: Int }
-
-// Two of the class's signs, by their positions.
-pub data Pair { first: Size, second: Size, feature: Feature }
 
 pub data Picked {
   pairs: List<Pair>,
@@ -25,7 +15,7 @@ pub data Picked {
 // Takes the easiest pairs first, and each word and sign only once in the whole lesson.
 pub fn pick(class: [Entry], request: Request) -> Picked {
   proved require every entry in class { entry.dominant == :right }
-  claim every pair in result.pairs { is_asked_for(class, request.focus, request.words, pair) }
+  claim every pair in result.pairs { is_candidate(class, request.focus, request.words, pair) }
   claim are_unrepeated(class, result.pairs)
 
   // The parts come in the features' order, and none has another's pair among its own.
@@ -44,14 +34,14 @@ pub fn pick(class: [Entry], request: Request) -> Picked {
 
   claim every pair: Pair {
     if part_size(request.focus, result.pairs, pair.feature) < request.count
-        and is_asked_for(class, request.focus, request.words, pair) {
+        and is_candidate(class, request.focus, request.words, pair) {
       any other in result.pairs { share_word_or_sign(class, other, pair) }
     }
   }
 
   claim every feature: Feature {
     result.offered.has(feature) == any pair: Pair {
-      pair.feature == feature and is_asked_for(class, request.focus, request.words, pair)
+      pair.feature == feature and is_candidate(class, request.focus, request.words, pair)
     }
   }
 
@@ -106,11 +96,11 @@ pub proof fn raising_the_count_keeps_every_pair(class: [Entry], request: Request
 // Each part's candidates, with the part that picks first in front. Without `each`, there's one.
 fn parts_in_turn(class: [Entry], focus: Focus, words: [Text]) -> List<List<Pair>> {
   claim every part in result {
-    every pair in part { is_asked_for(class, focus, words, pair) }
+    every pair in part { is_candidate(class, focus, words, pair) }
   }
 
   claim every pair: Pair {
-    if is_asked_for(class, focus, words, pair) {
+    if is_candidate(class, focus, words, pair) {
       any part in result { part.has(pair) }
     }
   }
@@ -118,13 +108,7 @@ fn parts_in_turn(class: [Entry], focus: Focus, words: [Text]) -> List<List<Pair>
   claim every part in result { is_one_part(focus, part) }
   claim every feature: Feature { turns_for(focus, result, feature) <= 1 }
 
-  features: List<Feature?> = match focus {
-    :mixed => [none]
-    :only(feature) => [feature]
-    :each => [:handshape, :place, :movement]
-  }
-
-  var parts = features.map(feature => easiest_first(class, candidates(class, feature, words)))
+  var parts = focus.parts().map(own => candidates.find(class, own, words))
   parts.sort_by(part => part.size)
   parts
 }
@@ -199,83 +183,6 @@ fn Taken.take_next(edit self, class: [Entry], part: [Pair], edit next: Size) {
   }
 }
 
-fn candidates(class: [Entry], feature: Feature?, words: [Text]) -> List<Pair> {
-  claim every pair in result { is_candidate(class, feature, words, pair) }
-  claim every pair: Pair {
-    if is_candidate(class, feature, words, pair) { result.has(pair) }
-  }
-
-  pairs = match feature {
-    some(only) => contrasts(class, only)
-    none => contrasts(class, :handshape) + contrasts(class, :place) + contrasts(class, :movement)
-  }
-
-  if words.is_empty() { pairs } else { with_named_word(class, pairs, words) }
-}
-
-fn with_named_word(class: [Entry], pairs: [Pair], words: [Text]) -> List<Pair> {
-  proved require every pair in pairs { pair.first < pair.second < class.size }
-  claim every pair in result { pairs.has(pair) and is_named(class, pair, words) }
-  claim every pair in pairs {
-    if is_named(class, pair, words) { result.has(pair) }
-  }
-
-  named = Set.of(words.map(word => entries.word_key(word)))
-  pairs.filter(
-    pair => named.has(class[pair.first].word_key) or named.has(class[pair.second].word_key)
-  )
-}
-
-fn contrasts(class: [Entry], feature: Feature) -> List<Pair> {
-  claim every pair in result { is_contrast(class, pair) and pair.feature == feature }
-  claim every pair: Pair {
-    if is_contrast(class, pair) and pair.feature == feature { result.has(pair) }
-  }
-
-  matches.find(class, feature).filter_map(found => as_pair(found))
-}
-
-fn as_pair(found: Match) -> Pair? {
-  :contrast(feature) = found.relation else return none
-  Pair { first: found.first, second: found.second, feature }
-}
-
-fn easiest_first(class: [Entry], pairs: [Pair]) -> List<Pair> {
-  proved require every pair in pairs { is_contrast(class, pair) }
-  claim every pair in result { pairs.has(pair) }
-  claim every pair in pairs { result.has(pair) }
-
-  var ranked = pairs.map(pair => (rank(class, pair), pair))
-  ranked.sort_by(each => each.0)
-  ranked.map(each => each.1)
-}
-
-fn rank(class: [Entry], pair: Pair) -> (Int, Int, Int, Int) {
-  proved require is_contrast(class, pair)
-
-  a = class[pair.first]
-  b = class[pair.second]
-  (changes.between(a, b, pair.feature).size, a.steps.size, a.line, b.line)
-}
-
-pub spec fn is_contrast(class: [Entry], pair: Pair) -> Bool {
-  pair.first < pair.second < class.size
-    and relation(class[pair.first], class[pair.second]) == :contrast(pair.feature)
-}
-
-spec fn is_asked_for(class: [Entry], focus: Focus, words: [Text], pair: Pair) -> Bool {
-  match focus {
-    :only(feature) => is_candidate(class, feature, words, pair)
-    :mixed | :each => is_candidate(class, none, words, pair)
-  }
-}
-
-spec fn is_candidate(class: [Entry], feature: Feature?, words: [Text], pair: Pair) -> Bool {
-  is_contrast(class, pair)
-    and (feature is none or feature == pair.feature)
-    and (words.size == 0 or is_named(class, pair, words))
-}
-
 // The size of the part that this feature's pairs go in. Without `each`, that's the whole lesson.
 spec fn part_size(focus: Focus, pairs: [Pair], feature: Feature) -> Int {
   if focus == :each { count_of(pairs, feature) } else { pairs.size }
@@ -283,10 +190,6 @@ spec fn part_size(focus: Focus, pairs: [Pair], feature: Feature) -> Int {
 
 spec fn count_of(pairs: [Pair], feature: Feature) -> Int {
   pairs.count(pair => pair.feature == feature)
-}
-
-spec fn is_named(class: [Entry], pair: Pair, words: [Text]) -> Bool {
-  any word in words { has_word(class, pair, entries.word_key(word)) }
 }
 
 spec fn are_unrepeated(class: [Entry], pairs: [Pair]) -> Bool {
@@ -307,11 +210,6 @@ spec fn repeats(class: [Entry], pair: Pair, entry: Entry) -> Bool {
   has_word(class, pair, entry.word_key)
     or is_same_sign(class[pair.first], entry)
     or is_same_sign(class[pair.second], entry)
-}
-
-spec fn has_word(class: [Entry], pair: Pair, key: Text) -> Bool {
-  pair.first < pair.second < class.size
-    and (class[pair.first].word_key == key or class[pair.second].word_key == key)
 }
 
 spec fn has_steps(class: [Entry], pair: Pair, steps: [Step]) -> Bool {

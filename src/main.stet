@@ -12,8 +12,8 @@ import ./encoding
 import ./entries { Entry, Region }
 import ./handout
 import ./legacy { Legacy }
-import ./lessons { Focus, Request }
 import ./report
+import ./requests { Focus, Request }
 import ./rewrite
 import ./swap
 

@@ -10,7 +10,7 @@ import ./dictionary
 import ./entries { Entry, Region }
 import ./grammar { blanks }
 import ./handout
-import ./lessons { Request }
+import ./requests { Request }
 import ./shorthand { Form, Phrase }
 import ./signs { Handshape, Place, Pose, Step }
 import ./spelling
