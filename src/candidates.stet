@@ -30,7 +30,7 @@ fn contrasts(class: [Entry], feature: Feature) -> List<Pair> {
     if is_contrast(class, pair) and pair.feature == feature { result.has(pair) }
   }
 
-  matches.find(class, feature).filter_map(found => as_pair(found))
+  matches.find(class, :differing_in(feature)).filter_map(found => as_pair(found))
 }
 
 fn as_pair(found: Match) -> Pair? {

@@ -6,23 +6,25 @@ import ./signs { Movement, Place, Pose, Step }
 // Two entries, by their positions.
 pub data Match { first: Size, second: Size, relation: Relation }
 
-table differing_feature(relation: Relation) -> Feature? {
-  :duplicates or :homonyms                 => none
-  :contrast(feature) or :variants(feature) => feature
+// Which related entries to look for.
+pub type Search = same_sign | differing_in(Feature)
+
+table search_for(relation: Relation) -> Search {
+  :duplicates or :homonyms                 => :same_sign
+  :contrast(feature) or :variants(feature) => :differing_in(feature)
 }
 
-// Finds the related entries that differ in this feature, or with none, that have the same sign.
-pub fn find(entries: [Entry], feature: Feature?) -> List<Match> {
-  claim every found in result { is_true(entries, feature, found) }
+pub fn find(entries: [Entry], search: Search) -> List<Match> {
+  claim every found in result { is_true(entries, search, found) }
   claim every second in 0..entries.size {
-    every first in 0..second { is_listed(entries, feature, first, second, result) }
+    every first in 0..second { is_listed(entries, search, first, second, result) }
   }
 
   var found = List<Match>(), groups = Map<List<Step>, List<Size>>()
   for second, entry in entries {
-    invariant every each in found { is_true(entries, feature, each) }
+    invariant every each in found { is_true(entries, search, each) }
     invariant every done in 0..second {
-      every first in 0..done { is_listed(entries, feature, first, done, found) }
+      every first in 0..done { is_listed(entries, search, first, done, found) }
     }
 
     invariant every _, group in groups {
@@ -30,68 +32,64 @@ pub fn find(entries: [Entry], feature: Feature?) -> List<Match> {
     }
 
     invariant every first in 0..second {
-      groups.get(outline(entries[first], feature)) is some(group) and group.has(first)
+      groups.get(outline(entries[first], search)) is some(group) and group.has(first)
     }
 
-    edit group = groups.get_or_insert(outline(entry, feature), [])
-    found += group.filter_map(first => match_of(entries, feature, first, second))
+    edit group = groups.get_or_insert(outline(entry, search), [])
+    found += group.filter_map(first => match_of(entries, search, first, second))
     group.push(second)
   }
 
   found
 }
 
-// Rule 5, without `differing_feature`, which the search shares with its own claims.
+// Rule 5, without `search_for`, which the search shares with its own claims.
 pub proof fn nothing_is_missed(entries: [Entry], first: Size, second: Size) {
   require first < second < entries.size
   claim if relation(entries[first], entries[second]) is some(related) {
     found = Match { first, second, relation: related }
     match related {
-      :duplicates | :homonyms => find(entries, none).has(found)
-      :contrast(feature) | :variants(feature) => find(entries, feature).has(found)
+      :duplicates | :homonyms => find(entries, :same_sign).has(found)
+      :contrast(feature) | :variants(feature) => find(entries, :differing_in(feature)).has(found)
     }
   }
 }
 
-fn match_of(entries: [Entry], feature: Feature?, first: Size, second: Size) -> Match? {
+fn match_of(entries: [Entry], search: Search, first: Size, second: Size) -> Match? {
   require first < second < entries.size
 
   related = try relation(entries[first], entries[second])
-  if differing_feature(related) == feature {
-    Match { first, second, relation: related }
-  } else {
-    none
-  }
+  if search_for(related) == search { Match { first, second, relation: related } } else { none }
 }
 
-// A sign with one feature blanked out. Signs that differ only in that feature have the same
-// outline.
-fn outline(entry: Entry, feature: Feature?) -> List<Step> {
+// A sign with the feature that may differ blanked out, so that two signs which the search should
+// find have the same outline.
+fn outline(entry: Entry, search: Search) -> List<Step> {
   List.filled_by(entry.steps.size, at => {
     step = entry.compared_step(at)
-    Step { dominant: blanked(step.dominant, feature), other: blanked(step.other, feature) }
+    Step { dominant: blanked(step.dominant, search), other: blanked(step.other, search) }
   })
 }
 
-fn blanked(hand: Pose?, feature: Feature?) -> Pose? {
+fn blanked(hand: Pose?, search: Search) -> Pose? {
   pose = try hand
-  match feature {
-    none => pose
-    some(:handshape) => Pose { ..pose, handshape: :a }
-    some(:place) => Pose { ..pose, place: Place { area: :neutral } }
-    some(:movement) => Pose { ..pose, movement: Movement { motion: :still } }
+  match search {
+    :same_sign => pose
+    :differing_in(:handshape) => Pose { ..pose, handshape: :a }
+    :differing_in(:place) => Pose { ..pose, place: Place { area: :neutral } }
+    :differing_in(:movement) => Pose { ..pose, movement: Movement { motion: :still } }
   }
 }
 
-spec fn is_true(entries: [Entry], feature: Feature?, found: Match) -> Bool {
+spec fn is_true(entries: [Entry], search: Search, found: Match) -> Bool {
   found.first < found.second < entries.size
     and relation(entries[found.first], entries[found.second]) == found.relation
-    and differing_feature(found.relation) == feature
+    and search_for(found.relation) == search
 }
 
 spec fn is_listed(
   entries: [Entry],
-  feature: Feature?,
+  search: Search,
   first: Size,
   second: Size,
   found: [Match],
@@ -99,5 +97,5 @@ spec fn is_listed(
   require first < second < entries.size
 
   related = relation(entries[first], entries[second]) else return true
-  differing_feature(related) != feature or found.has(Match { first, second, relation: related })
+  search_for(related) != search or found.has(Match { first, second, relation: related })
 }

@@ -34,18 +34,16 @@ fn Small.entry(self) -> Entry {
 
 test "the groups find what comparing all the pairs finds, once each" (
   sample: List<Small>,
-  feature: Feature?,
+  search: Search,
 ) {
   all = sample.map(small => small.entry())
   var expected = List<Match>()
   for second in 0..all.size {
     for first in 0..second {
       related = relation(all[first], all[second]) else continue
-      if differing_feature(related) == feature {
-        expected.push(Match { first, second, relation: related })
-      }
+      if search_for(related) == search { expected.push(Match { first, second, relation: related }) }
     }
   }
 
-  expect find(all, feature) == expected
+  expect find(all, search) == expected
 }

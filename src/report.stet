@@ -21,17 +21,23 @@ fn expansion(entry: Entry) -> Text {
 }
 
 pub fn duplicates(entries: [Entry]) -> Text {
-  claim every found in matches.find(entries, none) { result.contains(match_line(entries, found)) }
+  claim every found in matches.find(entries, :same_sign) {
+    result.contains(match_line(entries, found))
+  }
 
-  match_lines(entries, matches.find(entries, none))
+  match_lines(entries, matches.find(entries, :same_sign))
 }
 
 pub fn near_matches(entries: [Entry]) -> Text {
   claim every feature: Feature {
-    every found in matches.find(entries, feature) { result.contains(match_line(entries, found)) }
+    every found in matches.find(entries, :differing_in(feature)) {
+      result.contains(match_line(entries, found))
+    }
   }
 
-  Feature.all.map(feature => match_lines(entries, matches.find(entries, feature))).join("")
+  Feature.all
+    .map(feature => match_lines(entries, matches.find(entries, :differing_in(feature))))
+    .join("")
 }
 
 fn match_lines(entries: [Entry], found: [Match]) -> Text {
