@@ -2,17 +2,20 @@
 import ./candidates { Pair, is_contrast }
 import ./changes
 import ./classes
-import ./compare { Feature }
 import ./entries { Entry, word_key }
-import ./lessons { Picked }
+import ./lessons
 import ./report { label }
 import ./requests { Request }
+import ./rounds { Part }
 import ./signs { Step }
 
 pub fn lesson(entries: [Entry], request: Request) -> Text {
   spec class = classes.class_signs(entries, request.region)
-  claim every index, pair in lessons.pick(class, request).pairs {
-    result.contains(pair_line(class, index, pair))
+  spec parts = lessons.pick(class, request)
+  claim every at, part in parts {
+    every index, pair in part.pairs {
+      result.contains(pair_line(class, pair_count(parts[..at]) + index, pair))
+    }
   }
 
   class_lesson(classes.class_signs(entries, request.region), request)
@@ -23,41 +26,57 @@ type Meanings = Map<List<Step>, List<Entry>>
 
 fn class_lesson(class: [Entry], request: Request) -> Text {
   proved require every entry in class { entry.dominant == :right }
-  claim every index, pair in lessons.pick(class, request).pairs {
-    result.contains(pair_line(class, index, pair))
+  spec picked = lessons.pick(class, request)
+  claim every at, part in picked {
+    every index, pair in part.pairs {
+      result.contains(pair_line(class, pair_count(picked[..at]) + index, pair))
+    }
   }
 
-  picked = lessons.pick(class, request)
+  parts = lessons.pick(class, request)
   meanings = class.group_by(entry => entry.steps)
-  parts = if request.focus == :each {
-    Feature.all
-      .map(feature => "{feature.name}:\n" + pair_lines(class, picked, feature, meanings))
-      .join("")
-  } else {
-    pair_lines(class, picked, none, meanings)
+  var text = "", printed: Size = 0
+  for done, part in parts {
+    invariant printed == pair_count(parts[..done])
+    invariant every at in 0..done {
+      every index, pair in parts[at].pairs {
+        text.contains(pair_line(class, pair_count(parts[..at]) + index, pair))
+      }
+    }
+
+    if request.focus == :each and part.focus is :only(feature) { text.add("{feature.name}:\n") }
+    text.add(part_lines(class, part, meanings, edit printed))
   }
 
-  parts + missing_words(class, picked.pairs, request)
+  text + missing_words(class, parts, request)
 }
 
-// The lines of this feature's pairs, or with none, of them all. A pair's number is its place in the
-// whole lesson.
-fn pair_lines(class: [Entry], picked: Picked, feature: Feature?, meanings: Meanings) -> Text {
-  proved require every pair in picked.pairs { is_contrast(class, pair) }
-  claim every index, pair in picked.pairs {
-    if feature is none or feature == pair.feature { result.contains(pair_line(class, index, pair)) }
+spec fn pair_count(parts: [Part]) -> Int { parts.sum(part => part.pairs.size) }
+
+// Pairs are numbered straight through the lesson, so `printed` counts the earlier parts' too.
+fn part_lines(class: [Entry], part: Part, meanings: Meanings, edit printed: Size) -> Text {
+  proved require every pair in part.pairs { is_contrast(class, pair) }
+  claim printed == old printed + part.pairs.size
+  claim every index, pair in part.pairs {
+    result.contains(pair_line(class, old printed + index, pair))
   }
+
+  if part.pairs.is_empty() { return why_empty(part) }
 
   var text = ""
-  for index, pair in picked.pairs {
-    if feature is not none and feature != pair.feature { continue }
-    text.add(pair_line(class, index, pair))
+  for pair in part.pairs {
+    text.add(pair_line(class, printed, pair))
     text.add(warnings(class[pair.first], meanings) + warnings(class[pair.second], meanings))
+    printed += 1
   }
 
-  if not text.is_empty() { return text }
-  if feature is some(empty) and picked.offered.has(empty) {
-    "no pairs left: try --by {empty.name}\n"
+  text
+}
+
+// A part that had candidates is only empty if the other parts used them up.
+fn why_empty(part: Part) -> Text {
+  if part.focus is :only(feature) and not part.candidates.is_empty() {
+    "no pairs left: try --by {feature.name}\n"
   } else {
     "no pairs\n"
   }
@@ -84,14 +103,18 @@ fn warnings(entry: Entry, meanings: Meanings) -> Text {
 }
 
 // A line for each named word that's in no pair, in its first spelling.
-fn missing_words(class: [Entry], pairs: [Pair], request: Request) -> Text {
-  proved require every pair in pairs { pair.first < pair.second < class.size }
+fn missing_words(class: [Entry], parts: [Part], request: Request) -> Text {
+  proved require every part in parts {
+    every pair in part.pairs { pair.first < pair.second < class.size }
+  }
 
   known = Set.of(class.map(entry => entry.word_key))
   var text = "", mentioned = Set<Text>()
-  for pair in pairs {
-    mentioned.add(class[pair.first].word_key)
-    mentioned.add(class[pair.second].word_key)
+  for part in parts {
+    for pair in part.pairs {
+      mentioned.add(class[pair.first].word_key)
+      mentioned.add(class[pair.second].word_key)
+    }
   }
 
   for word in request.words {

@@ -1,163 +1,146 @@
-part of lessons
+part of rounds
 
 // The rule of the rounds, without the sets and positions that make the code quick, and what follows
-// from it.
+// from it. `taken` and each result have a list of pairs for each part.
 
-spec fn after_rounds(class: [Entry], parts: [List<Pair>], rounds: Int) -> [Pair] {
-  claim are_unrepeated(class, result)
-  claim every pair in result {
-    any part in parts { part.has(pair) }
+pub spec fn after_rounds(class: [Entry], parts: [Part], turns: [Size], rounds: Int) -> [[Pair]] {
+  require is_one_turn_each(parts, turns)
+  claim result.size == parts.size and are_unrepeated(class, result)
+  claim are_among_candidates(parts, result)
+
+  // A part gains at most one pair in a round, and gains one unless its candidates are used up.
+  claim every pairs in result { pairs.size <= max(rounds, 0) }
+  claim every at, part in parts {
+    result[at].size >= rounds or every pair in part.candidates { is_used_up(class, result, pair) }
   }
 
-  if rounds <= 0 {
-    []
-  } else {
-    after_turns(class, parts, after_rounds(class, parts, rounds - 1))
-  }
+  if rounds <= 0 { return parts.map(_ => []) }
+  after_turns(class, parts, turns, after_rounds(class, parts, turns, rounds - 1))
 }
 
-// Each part has a turn, in order.
-spec fn after_turns(class: [Entry], parts: [List<Pair>], taken: [Pair]) -> [Pair] {
-  claim result.size >= taken.size and result[..taken.size] == taken
+// Each of these parts has a turn, in order.
+spec fn after_turns(class: [Entry], parts: [Part], turns: [Size], taken: [[Pair]]) -> [[Pair]] {
+  require taken.size == parts.size, every turn in turns { turn < parts.size }
+  claim only_grows(taken, result)
   claim if are_unrepeated(class, taken) { are_unrepeated(class, result) }
-  claim every pair in result {
-    taken.has(pair) or any part in parts { part.has(pair) }
+  claim if are_among_candidates(parts, taken) { are_among_candidates(parts, result) }
+  claim every at in 0..parts.size {
+    result[at].size <= taken[at].size + turns.count(turn => turn == at)
   }
 
-  last = parts.last() else return taken
-  after_turn(class, last, after_turns(class, parts[..parts.size - 1], taken))
+  claim every turn in turns {
+    result[turn].size > taken[turn].size
+      or every pair in parts[turn].candidates { is_used_up(class, result, pair) }
+  }
+
+  last = turns.last() else return taken
+  after_turn(class, parts, last, after_turns(class, parts, turns[..turns.size - 1], taken))
 }
 
-spec fn after_turn(class: [Entry], part: [Pair], taken: [Pair]) -> [Pair] {
-  at = part.find_where(pair => not is_used_up(class, taken, pair)) else return taken
-  taken + [part[at]]
+spec fn after_turn(class: [Entry], parts: [Part], turn: Size, taken: [[Pair]]) -> [[Pair]] {
+  require turn < taken.size == parts.size
+
+  choices = parts[turn].candidates
+  at = choices.find_where(pair => not is_used_up(class, taken, pair)) else return taken
+  taken[..turn] + [taken[turn] + [choices[at]]] + taken[turn + 1..]
 }
 
-spec fn is_used_up(class: [Entry], taken: [Pair], pair: Pair) -> Bool {
-  any other in taken { share_word_or_sign(class, other, pair) }
+spec fn is_one_turn_each(parts: [Part], turns: [Size]) -> Bool {
+  (every turn in turns { turn < parts.size })
+    and every at in 0..parts.size { turns.count(turn => turn == at) == 1 }
 }
 
-spec fn is_used_up_to(class: [Entry], taken: [Pair], part: [Pair], end: Int) -> Bool {
-  end <= part.size and every at in 0..end { is_used_up(class, taken, part[at]) }
+spec fn is_from(class: [Entry], part: Part) -> Bool {
+  every pair in part.candidates { pair.first < pair.second < class.size }
+}
+
+spec fn have_same_choices(a: [Part], b: [Part]) -> Bool {
+  a.size == b.size and every at in 0..a.size {
+    a[at].focus == b[at].focus and a[at].candidates == b[at].candidates
+  }
+}
+
+spec fn are_among_candidates(parts: [Part], taken: [[Pair]]) -> Bool {
+  taken.size == parts.size and every at, pairs in taken {
+    every pair in pairs { parts[at].candidates.has(pair) }
+  }
+}
+
+spec fn only_grows(before: [[Pair]], after: [[Pair]]) -> Bool {
+  after.size == before.size and every at, pairs in before {
+    after[at].size >= pairs.size and after[at][..pairs.size] == pairs
+  }
+}
+
+spec fn is_used_up_to(class: [Entry], taken: [[Pair]], part: Part, end: Int) -> Bool {
+  end <= part.candidates.size
+    and every at in 0..end { is_used_up(class, taken, part.candidates[at]) }
 }
 
 // The sets hold just the words and signs of the pairs.
-spec fn Taken.is_indexed(self, class: [Entry]) -> Bool {
-  (every pair in @pairs { pair.first < pair.second < class.size })
-    and (every word: Text {
-      @words.has(word) == any pair in @pairs { has_word(class, pair, word) }
-    })
-    and (every steps: List<Step> {
-      @signs.has(steps) == any pair in @pairs { has_steps(class, pair, steps) }
-    })
+spec fn Used.is_index_of(self, class: [Entry], taken: [[Pair]]) -> Bool {
+  (every word: Text {
+    @words.has(word) == any pairs in taken {
+      any pair in pairs { has_word(class, pair, word) }
+    }
+  })
+    and every steps: List<Step> {
+      @signs.has(steps) == any pairs in taken {
+        any pair in pairs { has_steps(class, pair, steps) }
+      }
+    }
 }
 
-spec fn is_one_part(focus: Focus, part: [Pair]) -> Bool {
-  focus != :each or every a in part {
-    every b in part { a.feature == b.feature }
+proof fn index_tells_if_used_up(class: [Entry], used: Used, taken: [[Pair]], pair: Pair) {
+  require every entry in class { entry.dominant == :right }
+  require used.is_index_of(class, taken), pair.first < pair.second < class.size
+  claim is_used_up(class, taken, pair)
+    == (used.has(class[pair.first]) or used.has(class[pair.second]))
+
+  prove every other: Pair {
+    share_word_or_sign(class, other, pair)
+      == (has_word(class, other, class[pair.first].word_key)
+        or has_word(class, other, class[pair.second].word_key)
+        or has_steps(class, other, class[pair.first].steps)
+        or has_steps(class, other, class[pair.second].steps))
   }
 }
 
-// How many of a round's turns can add to the part that this feature's pairs go in.
-spec fn turns_for(focus: Focus, parts: [List<Pair>], feature: Feature) -> Int {
-  parts.count(part => focus != :each or any pair in part { pair.feature == feature })
+spec fn has_steps(class: [Entry], pair: Pair, steps: [Step]) -> Bool {
+  pair.first < pair.second < class.size
+    and (class[pair.first].steps == steps or class[pair.second].steps == steps)
 }
 
-proof fn later_rounds_only_add(class: [Entry], parts: [List<Pair>], fewer: Int, more: Int) {
-  require fewer <= more
+pub proof fn later_rounds_only_add(
+  class: [Entry],
+  parts: [Part],
+  turns: [Size],
+  fewer: Int,
+  more: Int,
+) {
+  require is_one_turn_each(parts, turns), fewer <= more
   decreases more - fewer
-  claim every pair in after_rounds(class, parts, fewer) {
-    after_rounds(class, parts, more).has(pair)
-  }
+  claim only_grows(
+    after_rounds(class, parts, turns, fewer),
+    after_rounds(class, parts, turns, more),
+  )
 
-  if fewer < more { later_rounds_only_add(class, parts, fewer, more - 1) }
+  if fewer < more { later_rounds_only_add(class, parts, turns, fewer, more - 1) }
 }
 
-proof fn an_idle_round_is_the_last(class: [Entry], parts: [List<Pair>], round: Int, rounds: Int) {
-  require 0 <= round <= rounds
-  require after_rounds(class, parts, round + 1) == after_rounds(class, parts, round)
+proof fn an_idle_round_is_the_last(
+  class: [Entry],
+  parts: [Part],
+  turns: [Size],
+  round: Int,
+  rounds: Int,
+) {
+  require is_one_turn_each(parts, turns), 0 <= round <= rounds
+  require after_rounds(class, parts, turns, round + 1) == after_rounds(class, parts, turns, round)
   decreases rounds
-  claim after_rounds(class, parts, rounds) == after_rounds(class, parts, round)
+  claim after_rounds(class, parts, turns, rounds) == after_rounds(class, parts, turns, round)
 
-  if round < rounds { an_idle_round_is_the_last(class, parts, round, rounds - 1) }
-}
-
-proof fn takes_one_a_round_at_most(
-  class: [Entry],
-  focus: Focus,
-  parts: [List<Pair>],
-  rounds: Int,
-  feature: Feature,
-) {
-  require turns_for(focus, parts, feature) <= 1
-  decreases max(rounds, 0)
-  claim part_size(focus, after_rounds(class, parts, rounds), feature) <= max(rounds, 0)
-
-  if rounds > 0 {
-    takes_one_a_round_at_most(class, focus, parts, rounds - 1, feature)
-    takes_one_a_turn_at_most(class, focus, parts, after_rounds(class, parts, rounds - 1), feature)
+  if round < rounds {
+    an_idle_round_is_the_last(class, parts, turns, round, rounds - 1)
   }
-}
-
-proof fn takes_one_a_turn_at_most(
-  class: [Entry],
-  focus: Focus,
-  parts: [List<Pair>],
-  taken: [Pair],
-  feature: Feature,
-) {
-  decreases parts.size
-  claim 0
-    <= part_size(focus, after_turns(class, parts, taken), feature)
-      - part_size(focus, taken, feature)
-    <= turns_for(focus, parts, feature)
-
-  if parts.size > 0 {
-    takes_one_a_turn_at_most(class, focus, parts[..parts.size - 1], taken, feature)
-  }
-}
-
-proof fn takes_one_a_round_while_it_can(
-  class: [Entry],
-  focus: Focus,
-  parts: [List<Pair>],
-  rounds: Int,
-  part: List<Pair>,
-  pair: Pair,
-) {
-  require parts.has(part), part.has(pair), is_one_part(focus, part)
-  decreases max(rounds, 0)
-  claim is_used_up(class, after_rounds(class, parts, rounds), pair)
-    or part_size(focus, after_rounds(class, parts, rounds), pair.feature) >= rounds
-
-  if rounds > 0 {
-    takes_one_a_round_while_it_can(class, focus, parts, rounds - 1, part, pair)
-    takes_one_in_its_turn(class, focus, parts, after_rounds(class, parts, rounds - 1), part, pair)
-  }
-}
-
-proof fn takes_one_in_its_turn(
-  class: [Entry],
-  focus: Focus,
-  parts: [List<Pair>],
-  taken: [Pair],
-  part: List<Pair>,
-  pair: Pair,
-) {
-  require parts.has(part), part.has(pair), is_one_part(focus, part)
-  decreases parts.size
-  claim is_used_up(class, after_turns(class, parts, taken), pair)
-    or part_size(focus, after_turns(class, parts, taken), pair.feature)
-      > part_size(focus, taken, pair.feature)
-
-  earlier = parts[..parts.size - 1]
-  takes_one_a_turn_at_most(class, focus, earlier, taken, pair.feature)
-  if earlier.has(part) {
-    takes_one_in_its_turn(class, focus, earlier, taken, part, pair)
-  }
-}
-
-proof fn stays_unrepeated(class: [Entry], a: [Pair], b: [Pair]) {
-  require is_permutation(a, b), are_unrepeated(class, a)
-  claim are_unrepeated(class, b)
 }
