@@ -49,9 +49,10 @@ pub fn take_pairs(class: [Entry], edit parts: List<Part>, rounds: Int) {
 pub fn turn_order(parts: [Part]) -> List<Size> {
   claim is_one_turn_each(parts, result)
 
-  var turns = List.filled_by(parts.size, at => Size(at))
-  turns.sort_by(at => parts[at].candidates.size)
-  turns
+  // Sorting the bare positions would make the proofs assume library code that isn't proved.
+  var ranked = List.filled_by(parts.size, at => (parts[at].candidates.size, Size(at)))
+  ranked.sort_by(each => each.0)
+  ranked.map(each => each.1)
 }
 
 // The words and signs that any part has taken.
