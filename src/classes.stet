@@ -1,5 +1,5 @@
 // Which of the dictionary's signs a region's class uses.
-import ./compare { Feature, is_same_sign, relation }
+import ./compare { Feature, is_compared_alike, is_same_sign, relation }
 import ./entries { Entry, Region }
 
 // The region's entries, and the national ones of each word that has none there. They're made
@@ -40,4 +40,24 @@ pub spec fn is_used_in(dictionary: [Entry], region: Region, entry: Entry) -> Boo
   if entry.region == region { return true }
   entry.region == :br
     and every other in dictionary { other.region != region or other.word_key != entry.word_key }
+}
+
+// So a lesson doesn't depend on which hand an entry was recorded with.
+pub proof fn gives_same_class(a: [Entry], b: [Entry], region: Region) {
+  require a.size == b.size, every at in 0..a.size { is_compared_alike(a[at], b[at]) }
+  claim class_signs(a, region) == class_signs(b, region)
+
+  keeps_used_alike(a, b, region, a.size)
+}
+
+proof fn keeps_used_alike(a: [Entry], b: [Entry], region: Region, count: Int) {
+  require a.size == b.size, 0 <= count <= a.size
+  require every at in 0..a.size { a[at].right_handed() == b[at].right_handed() }
+  require every at in 0..a.size { is_used_in(a, region, a[at]) == is_used_in(b, region, b[at]) }
+
+  decreases count
+  claim a[..count].filter(entry => is_used_in(a, region, entry)).map(entry => entry.right_handed())
+    == b[..count].filter(entry => is_used_in(b, region, entry)).map(entry => entry.right_handed())
+
+  if count > 0 { keeps_used_alike(a, b, region, count - 1) }
 }

@@ -138,3 +138,22 @@ spec fn hands_agree(a: Pose?, b: Pose?, ignored: Feature) -> Bool {
 spec fn are_words_of_one_signer(a: Entry, b: Entry) -> Bool {
   a.word_key != b.word_key and (a.region == b.region or a.region == :br or b.region == :br)
 }
+
+// The entries are the same but for their dominant hands, and have the same sign.
+pub spec fn is_compared_alike(a: Entry, b: Entry) -> Bool {
+  a.line == b.line
+    and a.word == b.word
+    and a.word_key == b.word_key
+    and a.region == b.region
+    and a.is_marked == b.is_marked
+    and is_same_sign(a, b)
+}
+
+pub proof fn relates_alike(a: Entry, b: Entry, new_a: Entry, new_b: Entry) {
+  require is_compared_alike(a, new_a), is_compared_alike(b, new_b)
+  claim relation(new_a, new_b) == relation(a, b)
+
+  prove every feature: Feature {
+    differs_only_in(new_a, new_b, feature) == differs_only_in(a, b, feature)
+  }
+}

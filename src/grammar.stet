@@ -4,6 +4,9 @@ import unicode
 
 pub const blanks = ascii_set(" \t")
 
+// What follows the first separator, or nothing if there's none. The lemmas about texts use this.
+pub spec fn after(text: [u8], separator: u8) -> [u8] { text.cut(separator).1 else [] }
+
 pub spec fn is_dictionary(text: [u8]) -> Bool {
   every at, line in text.parts('\n') { is_line(content(line, is_first: at == 0)) }
 }

@@ -1,7 +1,9 @@
 // Which text stands for which steps, for claims. The grammar says whether a line is allowed, and
 // this says that what was read from it is what was written there.
+part proofs/spelling
+
 import ./entries { Entry }
-import ./grammar { blanks }
+import ./grammar { after, blanks }
 import ./shorthand { Form, Phrase }
 import ./signs { Handshape, Place, Pose, Side }
 

@@ -5,14 +5,15 @@
 // A word can't hold a side, so a ! that follows one is HAND's mark, and the steps come after that.
 part proofs/swap, proofs/fields, proofs/mirror
 
-import ./compare { relation }
+import ./classes
+import ./compare { is_compared_alike, relation }
 import ./dictionary
-import ./entries { Entry, Region }
-import ./grammar { blanks }
+import ./entries { Entry }
+import ./grammar { after, blanks }
 import ./handout
 import ./requests { Request }
 import ./shorthand { Form, Phrase }
-import ./signs { Handshape, Place, Pose, Step }
+import ./signs { Place, Pose, Step }
 import ./spelling
 
 // Refuses a dictionary that has a mistake, since < and > might not be sides in that line.
@@ -126,7 +127,7 @@ pub proof fn a_swap_changes_no_relation(text: Str, found: [Entry], swapped: [Ent
       relation(swapped[first], swapped[second]) == relation(found[first], found[second])
     }
   } by {
-    relates_alike(found[first], found[second], swapped[first], swapped[second])
+    compare.relates_alike(found[first], found[second], swapped[first], swapped[second])
   }
 }
 
@@ -141,14 +142,5 @@ pub proof fn a_swap_changes_no_lesson(
   claim handout.lesson(swapped, request) == handout.lesson(found, request)
 
   a_swap_changes_no_relation(text, found, swapped)
-  gives_same_class(found, swapped, request.region)
-}
-
-spec fn is_compared_alike(a: Entry, b: Entry) -> Bool {
-  a.line == b.line
-    and a.word == b.word
-    and a.word_key == b.word_key
-    and a.region == b.region
-    and a.is_marked == b.is_marked
-    and compare.is_same_sign(a, b)
+  classes.gives_same_class(found, swapped, request.region)
 }

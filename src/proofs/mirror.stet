@@ -1,9 +1,8 @@
 part of swap
 
-import ../classes
-
 // Exchanging the sides in an entry's steps spells their mirror image, whatever the shorthand. And a
-// text spells only one thing. So a swapped entry is compared as it was before.
+// text spells only one thing, as proofs/spelling.stet shows. So a swapped entry is compared as it
+// was before.
 
 proof fn swaps_read_entries(a: [u8], b: [u8], before: [Entry], swapped: [Entry]) {
   require is_swap(a, b), grammar.is_dictionary(a)
@@ -54,7 +53,11 @@ proof fn swaps_spelled_entry(a: [u8], b: [u8], x: Entry, y: Entry) {
       }
     }
   } by {
-    if x.is_marked { spells_just(steps, p, q) } else { mirrors_phrases(steps, new_steps, p, q) }
+    if x.is_marked {
+      spelling.spells_one_list_of_phrases(steps, p, q)
+    } else {
+      mirrors_phrases(steps, new_steps, p, q)
+    }
   }
 
   prove if x.is_marked { x.steps == y.steps } else { are_mirrored(x.steps, y.steps) }
@@ -130,7 +133,7 @@ proof fn mirrors_phrase(a: [u8], b: [u8], x: Phrase, y: Phrase) {
   mirrors_cut(a, b, '*')
   mirrors_trimmed(after(a, '*'), after(b, '*'))
   mirrors_form(a.cut('*').0.trim_chars(blanks), b.cut('*').0.trim_chars(blanks), x.form)
-  spells_one_form(b.cut('*').0.trim_chars(blanks), y.form, mirrored_form(x.form))
+  spelling.spells_one_form(b.cut('*').0.trim_chars(blanks), y.form, mirrored_form(x.form))
 }
 
 proof fn mirrors_form(a: [u8], b: [u8], form: Form) {
@@ -183,101 +186,4 @@ proof fn mirrors_parts(a: [u8], b: [u8], separator: u8) {
   if a.has(separator) {
     mirrors_parts(after(a, separator), after(b, separator), separator)
   }
-}
-
-proof fn spells_just(a: [u8], x: [Phrase], y: [Phrase]) {
-  require spelling.spells_phrases(a, x), spelling.spells_phrases(a, y)
-  claim x == y
-
-  prove every at in 0..x.size { x[at] == y[at] } by {
-    spells_one_form(a.parts(';')[at].cut('*').0.trim_chars(blanks), x[at].form, y[at].form)
-  }
-}
-
-proof fn spells_one_form(a: [u8], x: Form, y: Form) {
-  require spelling.spells_form(a, x), spelling.spells_form(a, y)
-  claim x == y
-
-  has_symbol_of(a, x)
-  has_symbol_of(a, y)
-  match (x, y) {
-    (:spelled_out(p), :spelled_out(q)) => {
-      spells_one_hand(a.cut('&').0, p.dominant, q.dominant)
-      spells_one_hand(after(a, '&'), p.other, q.other)
-    }
-    (:one_handed(p), :one_handed(q)) => spells_one_hand(a, p, q)
-    (:mirrored(p), :mirrored(q)) | (:alternating(p), :alternating(q)) =>
-      spells_one_hand(a[1..], p, q)
-    (:held(p, _, _), :held(q, _, _)) => spells_one_hand(a.cut('/').0, p, q)
-    else => {}
-  }
-}
-
-proof fn spells_one_hand(a: [u8], x: Pose?, y: Pose?) {
-  require spelling.spells_hand(a, x), spelling.spells_hand(a, y)
-  claim x == y
-}
-
-// Each form has its own symbol, and no other's.
-proof fn has_symbol_of(a: [u8], form: Form) {
-  require spelling.spells_form(a, form)
-  claim a.has('&') == (form is :spelled_out(_)) and a.has('/') == (form is :held(_, _, _))
-  claim a.has('=') == (form is :mirrored(_)) and a.has('~') == (form is :alternating(_))
-
-  match form {
-    :spelled_out(step) => {
-      hand_has_no_symbol(a.cut('&').0, step.dominant)
-      hand_has_no_symbol(after(a, '&'), step.other)
-    }
-    :one_handed(pose) => hand_has_no_symbol(a, pose)
-    :mirrored(pose) | :alternating(pose) => hand_has_no_symbol(a[1..], pose)
-    :held(pose, handshape, place) => {
-      hand_has_no_symbol(a.cut('/').0, pose)
-      held_hand_has_no_symbol(after(a, '/'), handshape, place)
-    }
-  }
-}
-
-proof fn hand_has_no_symbol(a: [u8], hand: Pose?) {
-  require spelling.spells_hand(a, hand)
-  claim every byte in a { byte is not '&' | '/' | '=' | '~' }
-}
-
-proof fn held_hand_has_no_symbol(a: [u8], handshape: Handshape, place: Place) {
-  require spelling.spells_held_hand(a, handshape, place)
-  claim every byte in a { byte is not '&' | '/' | '=' | '~' }
-}
-
-proof fn relates_alike(a: Entry, b: Entry, new_a: Entry, new_b: Entry) {
-  require is_compared_alike(a, new_a), is_compared_alike(b, new_b)
-  claim relation(new_a, new_b) == relation(a, b)
-
-  prove every feature: compare.Feature {
-    compare.differs_only_in(new_a, new_b, feature) == compare.differs_only_in(a, b, feature)
-  }
-}
-
-proof fn gives_same_class(a: [Entry], b: [Entry], region: Region) {
-  require a.size == b.size, every at in 0..a.size { is_compared_alike(a[at], b[at]) }
-  claim classes.class_signs(a, region) == classes.class_signs(b, region)
-
-  keeps_used_alike(a, b, region, a.size)
-}
-
-proof fn keeps_used_alike(a: [Entry], b: [Entry], region: Region, count: Int) {
-  require a.size == b.size, 0 <= count <= a.size
-  require every at in 0..a.size { a[at].right_handed() == b[at].right_handed() }
-  require every at in 0..a.size {
-    classes.is_used_in(a, region, a[at]) == classes.is_used_in(b, region, b[at])
-  }
-
-  decreases count
-  claim a[..count]
-      .filter(entry => classes.is_used_in(a, region, entry))
-      .map(entry => entry.right_handed())
-    == b[..count]
-      .filter(entry => classes.is_used_in(b, region, entry))
-      .map(entry => entry.right_handed())
-
-  if count > 0 { keeps_used_alike(a, b, region, count - 1) }
 }

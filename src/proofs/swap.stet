@@ -126,8 +126,6 @@ proof fn cuts_alike(a: [u8], b: [u8], separator: u8) {
   claim differ_only_in_sides(after(a, separator), after(b, separator))
 }
 
-spec fn after(text: [u8], separator: u8) -> [u8] { text.cut(separator).1 else [] }
-
 proof fn trims_alike(a: [u8], b: [u8]) {
   require differ_only_in_sides(a, b)
   claim differ_only_in_sides(a.trim_chars(blanks), b.trim_chars(blanks))
