@@ -3,7 +3,9 @@
 // Outside comments, the notation uses < and > for sides and for nothing else. So this works on the
 // text and not on the entries, which keeps the volunteers' shorthand, layout and comments.
 // A word can't hold a side, so a ! that follows one is HAND's mark, and the steps come after that.
-part proofs/swap, proofs/fields, proofs/mirror
+//
+// proofs/swap/pieces.stet begins with a map of the proofs.
+part proofs/swap/pieces, proofs/swap/validity, proofs/swap/fields, proofs/swap/mirror
 
 import ./classes
 import ./compare { is_compared_alike, relation }

@@ -3,24 +3,12 @@ part of swap
 // A swap knows only bytes. These lemmas follow the text down to an entry's fields, to show that
 // what it takes for a mark is just a mark in HAND.
 
-spec fn is_swap(a: [u8], b: [u8]) -> Bool {
-  a.size == b.size and every at in 0..a.size { b[at] == swapped_byte(a, at) }
-}
-
-proof fn swaps_slice(a: [u8], b: [u8], start: Int, end: Int) {
-  require is_swap(a, b), 0 <= start <= end <= a.size
-  require not is_kept(a, start), start == 0 or a[start - 1] is not '<' | '>'
-  claim is_swap(a[start..end], b[start..end])
-
-  prove every at in 0..end - start { is_kept(a[start..end], at) == is_kept(a, start + at) }
-}
-
 proof fn swaps_entry_on(a: [u8], b: [u8], at: Size) {
   require is_swap(a, b), grammar.is_dictionary(a), at < a.parts('\n').size
   claim entry_on(a, at).size == entry_on(b, at).size
   claim if entry_on(a, at).size > 0 { are_fields_swapped(entry_on(a, at), entry_on(b, at)) }
 
-  swaps_lines(a, b)
+  is_swap_when_split_into_lines(a, b)
   x = a.parts('\n')[at]
   y = b.parts('\n')[at]
   swaps_content(x, y, at == 0)
@@ -28,48 +16,26 @@ proof fn swaps_entry_on(a: [u8], b: [u8], at: Size) {
   if entry_on(a, at).size > 0 { swaps_fields(entry_on(a, at), entry_on(b, at)) }
 }
 
-proof fn swaps_lines(a: [u8], b: [u8]) {
-  require is_swap(a, b)
-  decreases a.size
-  claim a.parts('\n').size == b.parts('\n').size
-  claim every at, line in a.parts('\n') { is_swap(line, b.parts('\n')[at]) }
-
-  end = a.find_or_end('\n')
-  swaps_slice(a, b, 0, end)
-  if end < a.size {
-    swaps_slice(a, b, end + 1, a.size)
-    swaps_lines(after(a, '\n'), after(b, '\n'))
-  }
-}
-
 proof fn swaps_content(a: [u8], b: [u8], is_first: Bool) {
   require is_swap(a, b), not a.has('\n')
   claim is_swap(grammar.content(a, is_first), grammar.content(b, is_first))
 
   start = if is_first and a.starts_with("\u{feff}") { 3 } else { 0 }
-  swaps_slice(a, b, start, start + grammar.content(a, is_first).size)
-}
-
-proof fn swaps_trimmed(a: [u8], b: [u8]) {
-  require is_swap(a, b), not a.has('\n')
-  claim is_swap(a.trim_chars(blanks), b.trim_chars(blanks))
-
-  start = a.skip(0, blanks)
-  swaps_slice(a, b, start, start + a.trim_chars(blanks).size)
+  is_swap_when_sliced(a, b, start, start + grammar.content(a, is_first).size)
 }
 
 proof fn swaps_entry_part(a: [u8], b: [u8]) {
   require is_swap(a, b), not a.has('\n')
   claim is_swap(grammar.entry_part(a), grammar.entry_part(b))
 
-  swaps_trimmed(a.cut('#').0, b.cut('#').0)
+  is_swap_when_trimmed(a.cut('#').0, b.cut('#').0)
 }
 
 proof fn swaps_fields(a: [u8], b: [u8]) {
   require is_swap(a, b), not a.has('\n'), not a.has('#'), grammar.is_entry(a)
   claim are_fields_swapped(a, b)
 
-  splits_alike(a, b, '|')
+  differ_only_in_sides_when_split(a, b, '|')
   has_four_fields(a)
   has_four_fields(b)
   swaps_field(a, b)
@@ -96,7 +62,7 @@ proof fn swaps_field(a: [u8], b: [u8]) {
   claim b.has('|') and b.cut('|').0 == a.cut('|').0 and is_swap(after(a, '|'), after(b, '|'))
 
   start = a.find_or_end('|') + 1
-  swaps_slice(a, b, start, a.size)
+  is_swap_when_sliced(a, b, start, a.size)
 }
 
 proof fn swaps_hand_and_steps(a: [u8], b: [u8]) {
@@ -109,7 +75,7 @@ proof fn swaps_hand_and_steps(a: [u8], b: [u8]) {
     is_mirror(after(a, '|'), after(b, '|'))
   }
 
-  cuts_alike(a, b, '|')
+  differ_only_in_sides_when_cut(a, b, '|')
 
   // The steps hold no !, so the only mark is the one straight after HAND's side.
   side = a.cut('|').0.skip(0, blanks)

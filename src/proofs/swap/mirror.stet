@@ -13,7 +13,7 @@ proof fn swaps_read_entries(a: [u8], b: [u8], before: [Entry], swapped: [Entry])
   claim before.size == swapped.size
   claim every at in 0..before.size { is_compared_alike(before[at], swapped[at]) }
 
-  swaps_lines(a, b)
+  is_swap_when_split_into_lines(a, b)
   keeps_entry_lines(a, b, a.parts('\n').size)
   prove every at in 0..before.size { is_compared_alike(before[at], swapped[at]) } by {
     line = before[at].line - 1
@@ -38,7 +38,7 @@ proof fn swaps_spelled_entry(a: [u8], b: [u8], x: Entry, y: Entry) {
   require x.line == y.line
   claim is_compared_alike(x, y)
 
-  mirrors_trimmed(a.parts('|')[2], b.parts('|')[2])
+  is_mirror_when_trimmed(a.parts('|')[2], b.parts('|')[2])
   prove x.is_marked == a.parts('|')[2].has('!')
   steps = a.parts('|')[3].trim_chars(blanks)
   new_steps = b.parts('|')[3].trim_chars(blanks)
@@ -87,7 +87,7 @@ proof fn mirrors_phrases(a: [u8], b: [u8], x: [Phrase], y: [Phrase]) {
   require is_mirror(a, b), spelling.spells_phrases(a, x), spelling.spells_phrases(b, y)
   claim are_mirrored(shorthand.meaning(x), shorthand.meaning(y))
 
-  mirrors_parts(a, b, ';')
+  is_mirror_when_split(a, b, ';')
   prove every at in 0..x.size {
     y[at].form == mirrored_form(x[at].form) and y[at].times == x[at].times
   } by {
@@ -130,8 +130,8 @@ proof fn mirrors_phrase(a: [u8], b: [u8], x: Phrase, y: Phrase) {
   require is_mirror(a, b), spelling.spells_phrase(a, x), spelling.spells_phrase(b, y)
   claim y.form == mirrored_form(x.form) and y.times == x.times
 
-  mirrors_cut(a, b, '*')
-  mirrors_trimmed(after(a, '*'), after(b, '*'))
+  is_mirror_when_cut(a, b, '*')
+  is_mirror_when_trimmed(after(a, '*'), after(b, '*'))
   mirrors_form(a.cut('*').0.trim_chars(blanks), b.cut('*').0.trim_chars(blanks), x.form)
   spelling.spells_one_form(b.cut('*').0.trim_chars(blanks), y.form, mirrored_form(x.form))
 }
@@ -142,17 +142,17 @@ proof fn mirrors_form(a: [u8], b: [u8], form: Form) {
 
   match form {
     :spelled_out(step) => {
-      mirrors_cut(a, b, '&')
+      is_mirror_when_cut(a, b, '&')
       mirrors_hand(a.cut('&').0, b.cut('&').0, step.dominant)
       mirrors_hand(after(a, '&'), after(b, '&'), step.other)
     }
     :one_handed(pose) => mirrors_hand(a, b, pose)
     :mirrored(pose) | :alternating(pose) => mirrors_hand(a[1..], b[1..], pose)
     :held(pose, _, _) => {
-      mirrors_cut(a, b, '/')
+      is_mirror_when_cut(a, b, '/')
       mirrors_hand(a.cut('/').0, b.cut('/').0, pose)
-      mirrors_trimmed(after(a, '/'), after(b, '/'))
-      mirrors_parts(after(a, '/').trim_chars(blanks), after(b, '/').trim_chars(blanks), '.')
+      is_mirror_when_trimmed(after(a, '/'), after(b, '/'))
+      is_mirror_when_split(after(a, '/').trim_chars(blanks), after(b, '/').trim_chars(blanks), '.')
     }
   }
 }
@@ -161,29 +161,6 @@ proof fn mirrors_hand(a: [u8], b: [u8], hand: Pose?) {
   require is_mirror(a, b), spelling.spells_hand(a, hand)
   claim spelling.spells_hand(b, hand?.mirror_image())
 
-  mirrors_trimmed(a, b)
-  mirrors_parts(a.trim_chars(blanks), b.trim_chars(blanks), '.')
-}
-
-proof fn mirrors_trimmed(a: [u8], b: [u8]) {
-  require is_mirror(a, b)
-  claim is_mirror(a.trim_chars(blanks), b.trim_chars(blanks))
-}
-
-proof fn mirrors_cut(a: [u8], b: [u8], separator: u8) {
-  require is_mirror(a, b), separator is not '<' | '>'
-  claim a.has(separator) == b.has(separator)
-  claim is_mirror(a.cut(separator).0, b.cut(separator).0)
-  claim is_mirror(after(a, separator), after(b, separator))
-}
-
-proof fn mirrors_parts(a: [u8], b: [u8], separator: u8) {
-  require is_mirror(a, b), separator is not '<' | '>'
-  decreases a.size
-  claim a.parts(separator).size == b.parts(separator).size
-  claim every at, part in a.parts(separator) { is_mirror(part, b.parts(separator)[at]) }
-
-  if a.has(separator) {
-    mirrors_parts(after(a, separator), after(b, separator), separator)
-  }
+  is_mirror_when_trimmed(a, b)
+  is_mirror_when_split(a.trim_chars(blanks), b.trim_chars(blanks), '.')
 }

@@ -4,12 +4,6 @@ part of swap
 // its sides are changed, and these lemmas, which follow the grammar downward, needn't know where
 // the comments are.
 
-spec fn differ_only_in_sides(a: [u8], b: [u8]) -> Bool {
-  a.size == b.size and every at in 0..a.size {
-    a[at] == b[at] or (a[at] is '<' | '>' and b[at] is '<' | '>')
-  }
-}
-
 proof fn stays_utf8(a: [u8], b: [u8]) {
   require differ_only_in_sides(a, b), is_utf8(a)
   claim is_utf8(b)
@@ -19,7 +13,7 @@ proof fn stays_dictionary(a: [u8], b: [u8]) {
   require differ_only_in_sides(a, b), grammar.is_dictionary(a)
   claim grammar.is_dictionary(b)
 
-  splits_alike(a, b, '\n')
+  differ_only_in_sides_when_split(a, b, '\n')
   prove every at, line in b.parts('\n') { grammar.is_line(grammar.content(line, at == 0)) } by {
     stays_line(grammar.content(a.parts('\n')[at], at == 0), grammar.content(line, at == 0))
   }
@@ -30,7 +24,7 @@ proof fn stays_line(a: [u8], b: [u8]) {
   claim grammar.is_line(b)
 
   gains_no_line_break(a, b)
-  trims_alike(a.cut('#').0, b.cut('#').0)
+  differ_only_in_sides_when_trimmed(a.cut('#').0, b.cut('#').0)
   stays_entry(grammar.entry_part(a), grammar.entry_part(b))
 }
 
@@ -43,11 +37,11 @@ proof fn stays_entry(a: [u8], b: [u8]) {
   require differ_only_in_sides(a, b)
   claim if grammar.is_entry(a) { grammar.is_entry(b) }
 
-  splits_alike(a, b, '|')
+  differ_only_in_sides_when_split(a, b, '|')
   if a.parts('|').size == 4 {
     x = a.parts('|')
     y = b.parts('|')
-    trims_alike(x[2], y[2])
+    differ_only_in_sides_when_trimmed(x[2], y[2])
 
     // A word and a region hold no side, so they don't change at all.
     stays_word(x[0].trim_chars(blanks), y[0].trim_chars(blanks))
@@ -71,7 +65,7 @@ proof fn stays_steps(a: [u8], b: [u8]) {
   require differ_only_in_sides(a, b)
   claim if grammar.is_steps(a) { grammar.is_steps(b) }
 
-  splits_alike(a, b, ';')
+  differ_only_in_sides_when_split(a, b, ';')
   prove every at, phrase in b.parts(';') {
     if grammar.is_phrase(a.parts(';')[at]) { grammar.is_phrase(phrase) }
   } by {
@@ -83,8 +77,8 @@ proof fn stays_phrase(a: [u8], b: [u8]) {
   require differ_only_in_sides(a, b)
   claim if grammar.is_phrase(a) { grammar.is_phrase(b) }
 
-  cuts_alike(a, b, '*')
-  trims_alike(after(a, '*'), after(b, '*'))
+  differ_only_in_sides_when_cut(a, b, '*')
+  differ_only_in_sides_when_trimmed(after(a, '*'), after(b, '*'))
   stays_form(a.cut('*').0.trim_chars(blanks), b.cut('*').0.trim_chars(blanks))
 }
 
@@ -105,28 +99,5 @@ proof fn stays_hand(a: [u8], b: [u8]) {
   claim if grammar.is_held_hand(a) { grammar.is_held_hand(b) }
   claim if grammar.is_at_rest(a) { grammar.is_at_rest(b) }
 
-  splits_alike(a.trim_chars(blanks), b.trim_chars(blanks), '.')
-}
-
-proof fn splits_alike(a: [u8], b: [u8], separator: u8) {
-  require differ_only_in_sides(a, b), separator is not '<' | '>'
-  decreases a.size
-  claim a.parts(separator).size == b.parts(separator).size
-  claim every at, part in a.parts(separator) { differ_only_in_sides(part, b.parts(separator)[at]) }
-
-  if a.has(separator) {
-    splits_alike(after(a, separator), after(b, separator), separator)
-  }
-}
-
-proof fn cuts_alike(a: [u8], b: [u8], separator: u8) {
-  require differ_only_in_sides(a, b), separator is not '<' | '>'
-  claim a.find_or_end(separator) == b.find_or_end(separator)
-  claim differ_only_in_sides(a.cut(separator).0, b.cut(separator).0)
-  claim differ_only_in_sides(after(a, separator), after(b, separator))
-}
-
-proof fn trims_alike(a: [u8], b: [u8]) {
-  require differ_only_in_sides(a, b)
-  claim differ_only_in_sides(a.trim_chars(blanks), b.trim_chars(blanks))
+  differ_only_in_sides_when_split(a.trim_chars(blanks), b.trim_chars(blanks), '.')
 }
