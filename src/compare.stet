@@ -18,7 +18,7 @@ pub fn relation(a: Entry, b: Entry) -> Relation? {
     (result == :contrast(feature))
       == (differs_only_in(a, b, feature)
         and are_words_of_one_signer(a, b)
-        and not looks_alike(a, b))
+        and not is_marked_with_hands_exchanged(a, b))
   }
 
   claim every feature: Feature {
@@ -35,7 +35,8 @@ pub fn relation(a: Entry, b: Entry) -> Relation? {
     :same if is_same_word and a.region == b.region => :duplicates
     :same if not is_same_word and overlap(a.region, b.region) => :homonyms
     :all_but(feature) if is_same_word => :variants(feature)
-    :all_but(feature) if overlap(a.region, b.region) and not looks_alike(a, b) => :contrast(feature)
+    :all_but(feature) if overlap(a.region, b.region) and not is_marked_with_hands_exchanged(a, b) =>
+      :contrast(feature)
     else => none
   }
 }
@@ -49,7 +50,7 @@ pub proof fn the_same_table_is_no_contrast(a: Entry, b: Entry) {
 fn overlap(a: Region, b: Region) -> Bool { a == b or a == :br or b == :br }
 
 // A marked sign isn't mirrored, so it can look just the same with the other hand called dominant.
-pub fn looks_alike(a: Entry, b: Entry) -> Bool {
+pub fn is_marked_with_hands_exchanged(a: Entry, b: Entry) -> Bool {
   claim result
     == ((a.is_marked or b.is_marked)
       and a.steps.size == b.steps.size

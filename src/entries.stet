@@ -97,7 +97,11 @@ pub fn Entry.compared_step(self, at: Size) -> Step {
 
 // The same word, sign and mark, with the steps that are compared. Such entries have the same sign
 // just when their steps are equal.
-pub fn Entry.right_handed(self) -> Entry {
+//
+// Use the result only for comparing. Its `dominant` is always :right, so that its steps aren't
+// mirrored again. But a marked left-handed entry's steps weren't mirrored at all, so the result's
+// `hands()` would give each of its poses to the wrong hand.
+pub fn Entry.as_compared(self) -> Entry {
   claim result.line == @line and result.word == @word and result.word_key == @word_key
   claim result.region == @region and result.dominant == :right and result.is_marked == @is_marked
   claim result.steps.size == @steps.size

@@ -15,14 +15,14 @@ table search_for(relation: Relation) -> Search {
 }
 
 pub fn find(entries: [Entry], search: Search) -> List<Match> {
-  claim every found in result { is_true(entries, search, found) }
+  claim every found in result { is_wanted_match(entries, search, found) }
   claim every second in 0..entries.size {
     every first in 0..second { is_listed(entries, search, first, second, result) }
   }
 
   var found = List<Match>(), groups = Map<List<Step>, List<Size>>()
   for second, entry in entries {
-    invariant every each in found { is_true(entries, search, each) }
+    invariant every each in found { is_wanted_match(entries, search, each) }
     invariant every done in 0..second {
       every first in 0..done { is_listed(entries, search, first, done, found) }
     }
@@ -43,7 +43,8 @@ pub fn find(entries: [Entry], search: Search) -> List<Match> {
   found
 }
 
-// Rule 5, without `search_for`, which the search shares with its own claims.
+// No duplicate or pair is missed. This says so without `search_for`, which the search shares with
+// its own claims.
 pub proof fn nothing_is_missed(entries: [Entry], first: Size, second: Size) {
   require first < second < entries.size
   claim if relation(entries[first], entries[second]) is some(related) {
@@ -81,7 +82,8 @@ fn blanked(hand: Pose?, search: Search) -> Pose? {
   }
 }
 
-spec fn is_true(entries: [Entry], search: Search, found: Match) -> Bool {
+// The entries are related as the match says, and that's what was searched for.
+spec fn is_wanted_match(entries: [Entry], search: Search, found: Match) -> Bool {
   found.first < found.second < entries.size
     and relation(entries[found.first], entries[found.second]) == found.relation
     and search_for(found.relation) == search

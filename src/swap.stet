@@ -22,11 +22,11 @@ import ./spelling
 pub fn dictionary_text(text: Str) -> Text {
   claim succeeds == grammar.is_dictionary(text)
   claim if succeeds {
-    result.bytes == dominant_hand(text) and grammar.is_dictionary(result)
+    result.bytes == with_sides_swapped(text) and grammar.is_dictionary(result)
   }
 
   _ = dictionary.read(text)
-  swapped = dominant_hand(text)
+  swapped = with_sides_swapped(text)
   proof stays_dictionary(text, swapped)
 
   // So the panic can't happen.
@@ -39,7 +39,7 @@ pub proof fn swapping_twice_restores_a_dictionary(text: Str) {
   claim if dictionary.read(text) succeeds { dictionary_text(dictionary_text(text)) == text }
 }
 
-pub fn dominant_hand(text: [u8]) -> List<u8> {
+pub fn with_sides_swapped(text: [u8]) -> List<u8> {
   claim result.size == text.size
   claim every at in 0..text.size { result[at] == swapped_byte(text, at) }
 
@@ -78,17 +78,17 @@ spec fn is_kept(text: [u8], at: Int) -> Bool {
 
 // Only sides change, and they stay sides, so the second swap sees the same comments and marks.
 pub proof fn swapping_twice_restores_the_text(text: [u8]) {
-  claim dominant_hand(dominant_hand(text)) == text
+  claim with_sides_swapped(with_sides_swapped(text)) == text
 }
 
 // So a swap never changes the steps that are written in a marked entry, and mirrors all others.
 pub proof fn each_entry_is_swapped(text: [u8], at: Size) {
   require grammar.is_dictionary(text), at < text.parts('\n').size
   claim if entry_on(text, at).size > 0 {
-    are_fields_swapped(entry_on(text, at), entry_on(dominant_hand(text), at))
+    are_fields_swapped(entry_on(text, at), entry_on(with_sides_swapped(text), at))
   }
 
-  swaps_entry_on(text, dominant_hand(text), at)
+  swaps_entry_on(text, with_sides_swapped(text), at)
 }
 
 spec fn entry_on(text: [u8], at: Int) -> [u8] {

@@ -4,12 +4,13 @@ import ./report
 import ./signs { Side }
 
 test "a swap keeps the shorthand, the layout and the comments" {
-  expect dominant_hand("# <a>\nOI  | SP | > | ~ I.neutro>.arco< *2 # b>\r\nÉ|BR|<|B.olho<.abre")
-    == "# <a>\nOI  | SP | < | ~ I.neutro<.arco> *2 # b>\r\nÉ|BR|>|B.olho>.abre".bytes
+  expect with_sides_swapped(
+    "# <a>\nOI  | SP | > | ~ I.neutro>.arco< *2 # b>\r\nÉ|BR|<|B.olho<.abre"
+  ) == "# <a>\nOI  | SP | < | ~ I.neutro<.arco> *2 # b>\r\nÉ|BR|>|B.olho>.abre".bytes
 }
 
 test "a mark keeps the steps on its own line, and no other ! keeps anything" {
-  expect dominant_hand(
+  expect with_sides_swapped(
     "!A!|BR|>|B.olho>.abre #>!\nB|BR|<!|=B.olho>.arco<;~1.olho<.cima\n!|BR|<|B.olho<.abre"
   ) == "!A!|BR|<|B.olho<.abre #>!\nB|BR|>!|=B.olho>.arco<;~1.olho<.cima\n!|BR|>|B.olho>.abre".bytes
 }
@@ -18,7 +19,7 @@ test "after a swap, each hand does what the other did, mirrored unless it's mark
   sample: Sample,
 ) {
   before = dictionary.read(sample.line())[0]
-  after = dictionary.read(dominant_hand(sample.line()).into_text() else panic("not UTF-8"))[0]
+  after = dictionary.read(with_sides_swapped(sample.line()).into_text() else panic("not UTF-8"))[0]
   expect (after.word, after.region) == (before.word, before.region)
   expect after.dominant != before.dominant
   expect after.is_marked == sample.is_marked
