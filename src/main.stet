@@ -22,9 +22,17 @@ import ./swap
 claim never uses files except [files.read, file_changes.Snapshot.replace_if_unchanged]
 
 claim before file_changes.Snapshot.replace_if_unchanged(seen, _, saved, _) {
-  any changed_text(text, _) returned new_text {
-    seen.bytes is some(had) and had == text.bytes and saved == new_text.bytes
+  any crosscheck.read(text) returned _ {
+    was_holding(seen, text)
+      and (saved == swap.dictionary_text(text).bytes
+        or any rewrite.dictionary_text(given, _) returned rewritten {
+          given == text and saved == rewritten.bytes
+        })
   }
+}
+
+spec fn was_holding(seen: file_changes.Snapshot, text: Str) -> Bool {
+  seen.bytes is some(had) and had == text.bytes
 }
 
 // Reads a dictionary of Brazilian Sign Language in its private notation.
@@ -99,40 +107,30 @@ fn read_text(path: Path) -> Text {
 
 fn read_entries(file: cli.File) -> List<Entry> { dictionary.read(read_text(file.path())) }
 
-// What `--in-place` does to a dictionary.
-type Change = swap | write(use_shorthand: Bool)
+// Nothing is saved over a dictionary that the old reader understands differently. A rewrite always
+// asks it, and a swap does if it's to be saved.
+fn swapped_text(text: Str, in_place: Bool) -> Text {
+  claim if succeeds and in_place { crosscheck.read(text) returned _ }
+  claim if succeeds { result == swap.dictionary_text(text) }
 
-// Nothing is saved over a dictionary that the old reader understands differently.
-fn changed_text(text: Str, change: Change) -> Text {
-  claim if succeeds { crosscheck.read(text) returned _ }
-  claim if succeeds and change == :swap { result == swap.dictionary_text(text) }
-  claim if succeeds and change is :write(use_shorthand) {
-    rewrite.dictionary_text(text, use_shorthand) returned result
-  }
-
-  match change {
-    :swap => {
-      _ = crosscheck.read(text)
-      swap.dictionary_text(text)
-    }
-    :write(use_shorthand) => rewrite.dictionary_text(text, use_shorthand)
-  }
+  if in_place { _ = crosscheck.read(text) }
+  swap.dictionary_text(text)
 }
 
-// Fails if someone has saved the file meanwhile, so as not to lose their work.
-fn change_in_place(path: Path, change: Change) {
-  // It only succeeds once the file that it read has been replaced.
+// Makes a new text from the file's, and either returns it for printing or saves it in its place.
+// Saving fails if someone else has saved the file meanwhile, so as not to lose their work.
+fn print_or_save<E>(path: Path, in_place: Bool, revise: fn(Str) -> Text fails E) -> Text {
   claim before file_changes.Snapshot.replace_if_unchanged(seen, target, _, _) {
-    target == path and file_changes.snapshot(path) returned seen
+    in_place and target == path and file_changes.snapshot(path) returned seen
   }
 
-  claim if succeeds { file_changes.Snapshot.replace_if_unchanged returned _ }
-  claim before changed_text(_, made) { made == change }
+  claim if succeeds and in_place { file_changes.Snapshot.replace_if_unchanged returned _ }
 
+  if not in_place { return revise(read_text(path)) }
   seen = file_changes.snapshot(path)
   contents = seen.bytes else fail io.error(path, :missing)
-  text = encoding.decode(contents)
-  seen.replace_if_unchanged(path, changed_text(text, change))
+  seen.replace_if_unchanged(path, revise(encoding.decode(contents)))
+  ""
 }
 
 spec fn is_in_place(command: Command) -> Bool {
@@ -140,19 +138,25 @@ spec fn is_in_place(command: Command) -> Bool {
 }
 
 fn run(command: Command) -> Text {
-  claim if not is_in_place(command) {
-    change_in_place never called and file_changes.Snapshot.replace_if_unchanged never called
-  }
+  claim if not is_in_place(command) { file_changes.Snapshot.replace_if_unchanged never called }
 
-  claim before change_in_place(path, change) {
+  // `--in-place` replaces the named file with what its own command makes of that file's text.
+  claim before file_changes.Snapshot.replace_if_unchanged(seen, path, saved, _) {
     match command {
-      :swap(file, _) => path == file.path() and change == :swap
-      :write(file, write) => path == file.path() and change == :write(write.shorthand)
+      :swap(file, _) => path == file.path() and any crosscheck.read(text) returned _ {
+        was_holding(seen, text) and saved == swap.dictionary_text(text).bytes
+      }
+      :write(file, write) => path == file.path()
+        and any rewrite.dictionary_text(text, shorthand) returned rewritten {
+          was_holding(seen, text) and shorthand == write.shorthand and saved == rewritten.bytes
+        }
       else => false
     }
   }
 
-  claim if succeeds and is_in_place(command) { change_in_place returned _ and result == "" }
+  claim if succeeds and is_in_place(command) {
+    file_changes.Snapshot.replace_if_unchanged returned _ and result == ""
+  }
 
   // `check` only succeeds if the old reader was given the whole file, and found the same entries.
   claim if succeeds and command is :check(file) {
@@ -198,11 +202,8 @@ fn run(command: Command) -> Text {
 
   match command {
     :expand(file) => report.expansions(read_entries(file))
-    :swap(file, options) if options.in_place => {
-      change_in_place(file.path(), :swap)
-      ""
-    }
-    :swap(file, _) => swap.dictionary_text(read_text(file.path()))
+    :swap(file, Swap { in_place }) =>
+      print_or_save(file.path(), in_place, text => swapped_text(text, in_place))
     :duplicates(file) => report.duplicates(read_entries(file))
     :pairs(file) => report.near_matches(read_entries(file))
     :lesson(file, words, lesson) => {
@@ -210,11 +211,8 @@ fn run(command: Command) -> Text {
       handout.lesson(read_entries(file), request)
     }
     :check(file) => report.agreement(crosscheck.read(read_text(file.path())))
-    :write(file, write) if write.in_place => {
-      change_in_place(file.path(), :write(write.shorthand))
-      ""
-    }
-    :write(file, write) => rewrite.dictionary_text(read_text(file.path()), write.shorthand)
+    :write(file, Write { in_place, shorthand }) =>
+      print_or_save(file.path(), in_place, text => rewrite.dictionary_text(text, shorthand))
   }
 }
 

@@ -66,8 +66,7 @@ fn read_word(found: Str) -> Str {
 fn read_region(found: Str) -> Region {
   claim succeeds == grammar.is_region(found)
 
-  Region.all.first_where(region => region.code == found)
-    else fail Mistake { expected: :region, found }
+  Region.read(found) else fail Mistake { expected: :region, found }
 }
 
 fn read_dominant(found: Str) -> Side {
