@@ -4,8 +4,6 @@
 The matches and lessons are compared with a model that has only the old reader's steps to go on.
 An argument sets another number of entries, for timing.
 """
-import collections
-import itertools
 import os
 import pathlib
 import random
@@ -14,11 +12,8 @@ import sys
 import time
 
 sys.dont_write_bytecode = True
-sys.path.insert(0, str(pathlib.Path(__file__).resolve().parent.parent / "legacy"))
 
-import libras
 import model
-from model import FEATURES, compared_poses
 
 SIZE = int(sys.argv[1]) if len(sys.argv) > 1 else 15_000
 rng = random.Random(1)
@@ -50,33 +45,6 @@ def run(*arguments):
     return output.decode()
 
 
-def expected_matches(entries):
-    """Two signs that match agree in at least two features, so only those are compared."""
-    groups = collections.defaultdict(list)
-    for entry in entries:
-        poses = compared_poses(entry)
-        entry["features"] = [tuple(pose and pose[at] for pose in poses) for at in range(3)]
-        for shared in itertools.combinations(enumerate(entry["features"]), 2):
-            groups[shared].append(entry)
-
-    lines = set()
-    for group in groups.values():
-        for a, b in itertools.combinations(group, 2):
-            differing = [name for name, x, y in zip(FEATURES, a["features"], b["features"]) if x != y]
-            if a["word"] != b["word"]:
-                if len({a["region"], b["region"]} - {"BR"}) == 2 or (differing and model.is_other_way_round(a, b)):
-                    continue
-                heading = f"contrasting pair, by {differing[0]}" if differing else "homonyms"
-            elif differing:
-                heading = f"variants of one word, by {differing[0]}"
-            elif a["region"] == b["region"]:
-                heading = "duplicates"
-            else:
-                continue
-            lines.add(f"{heading}: " + " and ".join("{word} ({region}, line {line})".format(**e) for e in (a, b)))
-    return sorted(lines)
-
-
 def save(name, text):
     pathlib.Path(name).write_text(text, encoding="utf-8")
 
@@ -87,7 +55,7 @@ save("large.txt", text)
 assert run("check", "large.txt") == f"Both readers agree on {SIZE:,} entries.\n"
 
 matches = run("duplicates", "large.txt") + run("pairs", "large.txt")
-assert sorted(matches.splitlines()) == expected_matches(libras.read(text))
+assert sorted(matches.splitlines()) == model.matches(text)
 assert {line.split()[0] for line in matches.splitlines()} == {"duplicates:", "homonyms:", "contrasting", "variants"}
 
 save("swapped.txt", run("swap", "large.txt"))

@@ -1,16 +1,13 @@
 #!/usr/bin/env python3
 """Tests the older Python code by itself."""
-import pathlib
 import sys
 import unittest
 
-PROJECT = pathlib.Path(__file__).resolve().parent.parent
 sys.dont_write_bytecode = True
-sys.path.insert(0, str(PROJECT / "legacy"))
 
-import libras
+from project import ROOT, libras
 
-SAMPLES = (PROJECT / "samples/dictionary.txt").read_text(encoding="utf-8")
+SAMPLES = (ROOT / "samples/dictionary.txt").read_text(encoding="utf-8")
 
 
 def steps(forms, hand=">"):

@@ -1,12 +1,8 @@
 """Slow models for the scripts here, which have only the old reader's entries to go on."""
 import collections
 import itertools
-import pathlib
-import sys
 
-sys.path.insert(0, str(pathlib.Path(__file__).resolve().parent.parent / "legacy"))
-
-import libras
+from project import libras
 
 FEATURES = ["handshape", "place", "movement"]
 
@@ -28,6 +24,36 @@ def is_other_way_round(a, b):
 
 def label(entry):
     return "{word} ({region}, line {line})".format(**entry)
+
+
+def matches(text):
+    """The lines of `duplicates` and `pairs`, sorted, if each word has one spelling.
+
+    Two signs that match agree in at least two features, so only those are compared.
+    """
+    groups = collections.defaultdict(list)
+    for entry in libras.read(text):
+        poses = compared_poses(entry)
+        entry["features"] = [tuple(pose and pose[at] for pose in poses) for at in range(3)]
+        for shared in itertools.combinations(enumerate(entry["features"]), 2):
+            groups[shared].append(entry)
+
+    lines = set()
+    for group in groups.values():
+        for a, b in itertools.combinations(group, 2):
+            differing = [name for name, x, y in zip(FEATURES, a["features"], b["features"]) if x != y]
+            if a["word"] != b["word"]:
+                if len({a["region"], b["region"]} - {"BR"}) == 2 or (differing and is_other_way_round(a, b)):
+                    continue
+                heading = f"contrasting pair, by {differing[0]}" if differing else "homonyms"
+            elif differing:
+                heading = f"variants of one word, by {differing[0]}"
+            elif a["region"] == b["region"]:
+                heading = "duplicates"
+            else:
+                continue
+            lines.add(f"{heading}: {label(a)} and {label(b)}")
+    return sorted(lines)
 
 
 def contrasting_pairs(signs):
