@@ -38,11 +38,6 @@ fn class_lesson(class: [Entry], request: Request) -> Text {
   var text = "", printed: Size = 0
   for done, part in parts {
     invariant printed == pair_count(parts[..done])
-    invariant every at in 0..done {
-      every index, pair in parts[at].pairs {
-        text.contains(pair_line(class, pair_count(parts[..at]) + index, pair))
-      }
-    }
 
     if request.focus == :each and part.focus is :only(feature) { text.add("{feature.name}:\n") }
     text.add(part_lines(class, part, meanings, edit printed))

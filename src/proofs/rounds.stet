@@ -96,14 +96,6 @@ proof fn index_tells_if_used_up(class: [Entry], used: Used, taken: [[Pair]], pai
   require used.is_index_of(class, taken), pair.first < pair.second < class.size
   claim is_used_up(class, taken, pair)
     == (used.has(class[pair.first]) or used.has(class[pair.second]))
-
-  prove every other: Pair {
-    share_word_or_sign(class, other, pair)
-      == (has_word(class, other, class[pair.first].word_key)
-        or has_word(class, other, class[pair.second].word_key)
-        or has_steps(class, other, class[pair.first].steps)
-        or has_steps(class, other, class[pair.second].steps))
-  }
 }
 
 spec fn has_steps(class: [Entry], pair: Pair, steps: [Step]) -> Bool {

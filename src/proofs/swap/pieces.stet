@@ -77,6 +77,8 @@ proof fn is_swap_when_split_into_lines(a: [u8], b: [u8]) {
   claim every at, line in a.parts('\n') { is_swap(line, b.parts('\n')[at]) }
 
   end = a.find_or_end('\n')
+
+  // The first line is such a slice, and so is the rest, since a line feed ends any comment or mark.
   is_swap_when_sliced(a, b, 0, end)
   if end < a.size {
     is_swap_when_sliced(a, b, end + 1, a.size)
