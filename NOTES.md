@@ -49,8 +49,8 @@ These are the rules that SPEC.md, README.md and NOTATION.md don't give.
 - A lesson's *candidates* are the contrasting pairs among the class's signs that fit `--by` and the
   named words.
 - A pair's *changes* are the codes that differ, step by step and with the dominant hand first. The
-  earlier entry's code comes first, and both are shown as they're compared. A change is left out if
-  it equals an earlier one or its mirror image, but `B vs A` isn't `A vs B`.
+  earlier entry's code comes first. A change is left out if it equals an earlier one or its mirror
+  image, but `B vs A` isn't `A vs B`.
 - Candidates are ordered by fewest changes, fewest expanded steps, the earlier entry's line and then
   the later one's. In each of up to `--count` rounds, the lesson, or each part of it, takes its first
   candidate that has no word or sign of a pair already taken. It passes if it has none.
